@@ -1,0 +1,62 @@
+// The satellite windows, which repeat every day, and how much data they have room for.
+import ./units { BytesPerSecond, Minutes, horizon, minutes_per_day }
+
+// What a frame costs on the link, apart from the data in it.
+pub const header_bytes = 1000
+
+pub data Window {
+  opens: Minutes,  // on the first day
+  length: Minutes,
+  rate: BytesPerSecond,  // in each direction
+  reserved: BytesPerSecond,
+}
+
+// One day's occurrence of a window.
+pub data Pass { opens: Int, closes: Int, window: Window }
+
+// The windows don't overlap.
+pub data Timetable { windows: List<Window> = [] }
+
+// The bytes that we may send each way in a minute.
+pub fn Window.spare(self) -> Int { (@rate - @reserved) * 60 }
+
+// The data that fits in one minute's frame.
+pub fn Window.payload(self) -> Int { max(@spare() - header_bytes, 0) }
+
+pub fn Window.overlaps(self, other: Window) -> Bool {
+  (other.opens - @opens).floor_mod(minutes_per_day) < @length
+    or (@opens - other.opens).floor_mod(minutes_per_day) < other.length
+}
+
+fn Window.minutes_before(self, minute: Minutes) -> Int {
+  elapsed = max(minute - @opens, 0)
+  elapsed / minutes_per_day * @length + min(elapsed % minutes_per_day, @length)
+}
+
+pub fn Timetable.pass_at(self, minute: Minutes) -> Pass? {
+  for window in @windows {
+    if minute < window.opens { continue }
+    opens = minute - (minute - window.opens) % minutes_per_day
+    closes = opens + window.length
+    if minute < closes { return Pass { opens, closes, window } }
+  }
+
+  none
+}
+
+// The data that could have been sent one way before this minute, if nothing went wrong.
+pub fn Timetable.payload_before(self, minute: Minutes) -> Int {
+  @windows.sum(window => window.payload() * window.minutes_before(minute))
+}
+
+// The first minute whose `payload_before` is at least `bytes`, or none if it's past the horizon.
+pub fn Timetable.minute_reaching(self, bytes: Int) -> Minutes? {
+  if @payload_before(horizon) < bytes { return none }
+  var low: Minutes = 0, high: Minutes = horizon
+  while low < high {
+    middle = (low + high) / 2
+    if @payload_before(middle) < bytes { low = middle + 1 } else { high = middle }
+  }
+
+  low
+}
