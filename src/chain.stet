@@ -1,0 +1,43 @@
+// What a scientist describes: a dataset, and the steps that turn it into a result.
+import ./units { ByteCount, Minutes }
+
+pub type Site = base | mainland
+
+// A chain's position in order of deadline, so that a lower id is more urgent.
+pub type ChainId = Size
+
+// The data after this many steps. Stage 0 is the raw dataset, and the last stage is the result.
+pub type Stage = Size
+
+pub data Step { name: Text, base_time: Minutes, mainland_time: Minutes, output: ByteCount }
+
+pub data Chain {
+  name: Text,
+  collected: Minutes,  // when the dataset appears at the base
+  size: ByteCount,
+  readers: Site,
+  due: Minutes,  // counted from `collected`
+  steps: List<Step> = [],
+}
+
+pub fn Site.other(self) -> Site {
+  if self == :base { :mainland } else { :base }
+}
+
+// Work is counted in hundredths of a minute, so a machine at 25% speed does 25 in a minute.
+pub const full_speed = 100
+
+pub fn Step.work_at(self, site: Site) -> Int {
+  full_speed * match site {
+    :base => @base_time
+    :mainland => @mainland_time
+  }
+}
+
+pub fn Chain.deadline(self) -> Int { @collected + @due }
+
+pub fn Chain.last_stage(self) -> Stage { @steps.size }
+
+pub fn Chain.size_at(self, stage: Stage) -> ByteCount {
+  if stage == 0 { @size } else { @steps[stage - 1].output }
+}

@@ -1,0 +1,81 @@
+const a_chain = "chain ice at=1h size=4GB readers=base due=20h\n"
+const a_step = "step map base=3h mainland=10m output=5MB\n"
+const a_window = "window at=2h for=3h rate=1MB/s reserved=250kB/s\n"
+
+test "every kind of line is read" {
+  found = parse("""
+    # A comment, and then a blank line.
+
+    run for=7d
+    machines mainland=4 base=2  # in any order
+    {a_window}{a_chain}  {a_step}
+    outage at=1d for=30m
+    slowdown site=base at=5h for=1h speed=25%
+    noise lost=5% late=2% repeated=1%
+    """)
+
+  expect found.time_limit == 10_080
+  expect (found.setup.base_machines, found.setup.mainland_machines) == (2, 4)
+  expect found.setup.timetable.windows
+    == [Window { opens: 120, length: 180, rate: 1_000_000, reserved: 250_000 }]
+
+  step = Step { name: "map", base_time: 180, mainland_time: 10, output: 5_000_000 }
+  expect found.setup.chains == [
+    Chain {
+      name: "ice",
+      collected: 60,
+      size: 4_000_000_000,
+      readers: :base,
+      due: 1200,
+      steps: [step],
+    },
+  ]
+
+  expect found.trouble.outages == [Period { start: 1440, length: 30 }]
+  expect found.trouble.slowdowns
+    == [Slowdown { site: :base, period: Period { start: 300, length: 60 }, speed: 25 }]
+  expect found.trouble.noise == Noise { lost: 5, late: 2, repeated: 1 }
+}
+
+test "chains are put in order of deadline, and a tie keeps the file's order" {
+  found = parse("""
+    chain last at=5h size=1B readers=base due=1h
+    {a_step}chain first at=1h size=1B readers=base due=2h
+    {a_step}chain also-first at=0m size=1B readers=base due=3h
+    {a_step}
+    """)
+  expect found.setup.chains.map(each => each.name) == ["first", "also-first", "last"]
+}
+
+fn complaint(text: Str) -> Text {
+  _ = parse(text) catch e { return "{e.number}: {e.message}" }
+  "accepted"
+}
+
+test complaint {
+  ""                       => "accepted"
+  "\nwalk for=1h"          => "2: a line can't begin with walk"
+  "run"                    => "1: for= is missing"
+  "run 7d"                 => "1: expected key=value, but found 7d"
+  "run for=1d for=2d"      => "1: for= is given twice"
+  "run for=1d at=2d"       => "1: at= isn't known here"
+  "run for=0m"             => "1: for= should be at least 1m"
+  "run for=90s"            => "1: for=90s should be whole minutes up to 3650d, such as 1d2h30m"
+  "run for=1d\nrun for=2d" => "2: there is already a run line"
+  "machines base=0"        => "1: base=0 should be a number, at least 1"
+  "slowdown site=moon"     => "1: site=moon should be base or mainland"
+  "noise lost=200%"        => "1: lost=200% should be from 0% to 100%"
+  "chain at=1h"            => "1: a chain needs a name, with no = or control character in it"
+  "step"                   => "1: a step needs a name, with no = or control character in it"
+}
+
+test "chains and windows have to make sense" {
+  expect complaint(a_step) == "1: a step has to follow its chain"
+  expect complaint(a_window + a_chain) == "2: this chain has no steps"
+  expect complaint(a_chain + a_step + a_chain) == "3: there is already a chain named ice"
+  expect complaint(a_window + a_window) == "2: this window overlaps another"
+  expect complaint(a_window.replace("250kB", "2MB")) == "1: more is reserved than the link carries"
+  expect complaint(a_window.replace("3h", "25h")) == "1: a window can't be longer than a day"
+  expect complaint(a_window.replace("2h", "24h"))
+    == "1: a window repeats daily, so it has to open before 24h"
+}
