@@ -1,0 +1,64 @@
+// The sender's side of a transfer, which can be broken off and resumed any number of times.
+import ./spans { ByteSet, Span }
+import ./units { ByteCount, Minutes }
+
+data Piece { span: Span, sent_at: Minutes }
+
+pub type Upload {
+  pub readonly size: ByteCount,
+  pub readonly confirmed: ByteSet = ByteSet(),
+  in_flight: List<Piece> = [],
+}
+
+pub fn Upload.new(size: ByteCount) -> Upload { Upload { size } }
+
+// A piece counts as sent until it's written off.
+fn Upload.sent(self) -> ByteSet {
+  claim every at: Int {
+    if @confirmed.has(at) { result.has(at) }
+  }
+
+  var sent = copy @confirmed
+  for piece in @in_flight {
+    invariant every at: Int {
+      if @confirmed.has(at) { sent.has(at) }
+    }
+
+    sent.add(piece.span)
+  }
+
+  sent
+}
+
+pub fn Upload.unsent_bytes(self) -> Int { @size - @sent().count() }
+
+pub fn Upload.is_confirmed(self) -> Bool { @confirmed.first_gap(@size) is none }
+
+// When the latest piece that's still in flight was sent.
+pub fn Upload.last_sent_at(self) -> Minutes? { @in_flight.last()?.sent_at }
+
+// Picks up to `room` bytes to send now, or none if there's nothing left to send.
+pub fn Upload.next_piece(edit self, room: Int, now: Minutes) -> Span? {
+  require room > 0
+  claim if result is some(span) { span.size() <= room and span.end <= @size }
+
+  // A byte that's known to have arrived is never sent again.
+  claim if result is some(span) {
+    every at in span.start..span.end { not @confirmed.has(at) }
+  }
+
+  gap = try @sent().first_gap(@size)
+  span = Span { start: gap.start, end: gap.start + min(gap.size(), room) }
+  @in_flight.push(Piece { span, sent_at: now })
+  span
+}
+
+pub fn Upload.confirm(edit self, received: ByteSet) {
+  for span in received.spans { @confirmed.add(span) }
+}
+
+// Stops waiting for what was sent from `first` to just before `until`. Whatever part of it hasn't
+// been confirmed will be sent again.
+pub fn Upload.write_off(edit self, first: Int, until: Int) {
+  @in_flight.retain(piece => not (first <= piece.sent_at < until))
+}
