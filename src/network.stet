@@ -1,0 +1,63 @@
+// The simulated satellite link. It loses, delays and repeats frames, and meters what's sent.
+import random
+import ./chain { Site }
+import ./frame { Frame }
+import ./scenario { Trouble }
+import ./timetable { Pass, header_bytes }
+import ./units { Minutes, Percent }
+
+const max_extra_delay = 10
+
+// One direction's traffic in one pass, in bytes, including headers.
+pub data Traffic { sent: Int = 0, lost: Int = 0, busiest_minute: Int = 0 }
+
+pub data Usage { pass: Pass, north: Traffic = Traffic {}, south: Traffic = Traffic {} }
+
+pub data Delivery { to: Site, due: Int, frame: Frame }
+
+pub type Network {
+  trouble: Trouble,
+  rng: random.Rng,
+  in_flight: List<Delivery> = [],
+  pub readonly usage: List<Usage> = [],
+}
+
+pub fn Network.new(take trouble: Trouble, seed: Int) -> Network {
+  Network { trouble, rng: random.new(seed) }
+}
+
+// Unless something goes wrong, the frame arrives as the next minute begins.
+pub fn Network.send(edit self, to: Site, frame: Frame, pass: Pass) {
+  // Beside any frame, its minute has room for all of the base's other communications.
+  proved require header_bytes
+      + frame.chunks.sum(chunk => chunk.span.size())
+      + 60 * pass.window.reserved
+    <= 60 * pass.window.rate
+
+  is_lost = @trouble.is_link_down(frame.sent_at) or @happens(@trouble.noise.lost)
+  @meter(to, pass, frame.size(), is_lost)
+  if is_lost { return }
+
+  copies = if @happens(@trouble.noise.repeated) { 2 } else { 1 }
+  for _ in 0..copies {
+    delay = if @happens(@trouble.noise.late) { @rng.between(1, max_extra_delay) } else { 0 }
+    @in_flight.push(Delivery { to, due: frame.sent_at + 1 + delay, frame })
+  }
+}
+
+pub fn Network.deliver(edit self, now: Minutes) -> List<Delivery> {
+  arrived = @in_flight.filter(delivery => delivery.due <= now)
+  @in_flight.retain(delivery => delivery.due > now)
+  arrived
+}
+
+fn Network.happens(edit self, chance: Percent) -> Bool { @rng.below(100) < chance }
+
+fn Network.meter(edit self, to: Site, pass: Pass, bytes: Int, is_lost: Bool) {
+  if @usage.last()?.pass != pass { @usage.push(Usage { pass }) }
+  edit latest = @usage[@usage.size - 1]
+  edit traffic = if to == :mainland { latest.north } else { latest.south }
+  traffic.sent += bytes
+  if is_lost { traffic.lost += bytes }
+  traffic.busiest_minute = max(traffic.busiest_minute, bytes)
+}
