@@ -1,0 +1,49 @@
+import ./timetable { Window }
+
+// The window is open from minute 100 to 110, and carries 5,000 bytes of data a minute.
+const a_setup = Setup {
+  mainland_machines: 2,
+  timetable: Timetable { windows: [Window { opens: 100, length: 10, rate: 150, reserved: 50 }] },
+}
+
+const calm = Outlook { base_speed: 100, mainland_speed: 100, link_from: 0 }
+
+fn route(take legs: List<Leg>) -> Route { Route { start: 0, legs } }
+
+test "each leg waits for the one before, and shipping waits for a window" {
+  forecast = Forecast(a_setup, calm)
+  expect forecast.finish_of(route([:compute(:base, [3000, 500])])) == 35
+  expect forecast.finish_of(route([:ship(:mainland, 50_000)])) == 110
+  expect forecast.finish_of(route([:ship(:mainland, 50_001)])) == 1541
+  expect forecast.finish_of(route([:compute(:base, [11_000]), :ship(:mainland, 1)])) == 1541
+
+  round_trip = route([:ship(:mainland, 5000), :compute(:mainland, [300]), :ship(:base, 5001)])
+  expect forecast.finish_of(round_trip) == 106
+}
+
+test "a slow machine rounds each step up to a minute, and a stopped one never finishes" {
+  work = route([:compute(:base, [100, 100])])
+  expect Forecast(a_setup, Outlook { ..calm, base_speed: 30 }).finish_of(work) == 8
+  expect Forecast(a_setup, Outlook { ..calm, base_speed: 0 }).finish_of(work) is none
+}
+
+test "nothing is shipped in a window that's lost" {
+  forecast = Forecast(a_setup, Outlook { ..calm, link_from: 110 })
+  expect forecast.finish_of(route([:ship(:mainland, 1)])) == 1541
+}
+
+test "a booking holds up only those that need the same thing" {
+  var forecast = Forecast(a_setup, calm)
+  upload = route([:ship(:mainland, 10_000)])
+  forecast.book(upload)
+  expect forecast.finish_of(upload) == 104
+  expect forecast.finish_of(route([:ship(:base, 10_000)])) == 102
+
+  work = route([:compute(:mainland, [1000])])
+  forecast.book(work)
+  expect forecast.finish_of(work) == 10
+  forecast.book(work)
+  expect forecast.finish_of(work) == 20
+}
+
+expect Forecast(a_setup, calm).finish_of(route([:ship(:mainland, 1 << 50)])) is none
