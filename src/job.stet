@@ -1,0 +1,96 @@
+// One site's part in one chain. Both sites follow these rules, and only the base has a plan.
+import ./chain { Chain, ChainId, Site, Stage }
+import ./frame { Progress, Status }
+import ./plan { Plan }
+import ./spans { ByteSet, Span }
+import ./units { Minutes, Percent }
+import ./upload { Upload }
+
+// What the other site last said about its progress.
+pub data PeerProgress { progress: Progress, as_of: Minutes }
+
+pub data Job {
+  id: ChainId,
+  chain: Chain,
+  site: Site,
+  progress: Progress? = none,  // none until the site holds the whole of some stage
+  plan: Plan? = none,
+  peer: PeerProgress? = none,
+  received: Map<Stage, ByteSet> = Map(),
+  uploads: Map<Stage, Upload> = Map(),  // kept when the plan changes, in case it changes back
+}
+
+// The stage that this site is working toward.
+pub fn Job.goal(self) -> Stage { @plan?.split else @chain.last_stage() }
+
+// Whether this stage is of no use to the readers until it has crossed the link.
+pub fn Job.has_to_ship(self, stage: Stage) -> Bool {
+  stage < @chain.last_stage() or @chain.readers != @site
+}
+
+// Whether the other site is known to have got as far as a stage that would be shipped to it.
+pub fn Job.is_handed_over(self, stage: Stage) -> Bool {
+  @has_to_ship(stage) and @peer is some(peer) and peer.progress.stage >= stage
+}
+
+fn Job.holds(self, stage: Stage) -> Bool { @progress is some(progress) and progress.stage >= stage }
+
+pub fn Job.has_result(self) -> Bool { @holds(@chain.last_stage()) }
+
+pub fn Job.wants_machine(self) -> Bool {
+  @progress is not none and not @holds(@goal()) and not @is_handed_over(@goal())
+}
+
+// Runs for a minute. If that finishes a step, it returns the step's index.
+pub fn Job.work(edit self, speed: Percent) -> Size? {
+  edit progress = @progress else panic("only a job that has its input is given a machine")
+  step = progress.stage
+  progress.work += speed
+  if progress.work < @chain.steps[step].work_at(@site) { return none }
+  progress = Progress { stage: step + 1 }
+  step
+}
+
+// Picks up to `room` bytes of the goal's data to send, or none if nothing is waiting to go.
+pub fn Job.next_piece(edit self, room: Int, now: Minutes) -> Span? {
+  require room > 0
+  claim if result is some(span) { span.size() <= room }
+
+  goal = @goal()
+  if not @holds(goal) or not @has_to_ship(goal) or @is_handed_over(goal) { return none }
+  @uploads.get_or_insert(goal, Upload(@chain.size_at(goal))).next_piece(room, now)
+}
+
+// A stage that arrives whole replaces any work on the steps that lead up to it.
+pub fn Job.receive(edit self, stage: Stage, span: Span) {
+  // A site goes on from a stage that it was sent only once it has every byte.
+  claim if @progress != old @progress {
+    @progress == Progress { stage }
+      and every at in 0..@chain.size_at(stage) { @received[stage].has(at) }
+  }
+
+  edit received = @received.get_or_insert(stage, ByteSet())
+  received.add(span)
+  is_whole = received.first_gap(@chain.size_at(stage)) is none
+  if is_whole and not @holds(stage) { @progress = Progress { stage } }
+}
+
+pub fn Job.status(self) -> Status { Status { progress: @progress, received: @received } }
+
+pub fn Job.hear(edit self, status: Status, as_of: Minutes) {
+  if status.progress is some(progress) { @peer = PeerProgress { progress, as_of } }
+  for stage, received in status.received { @uploads[stage].confirm(received) }
+}
+
+// Stops waiting for what was sent from `first` to just before `until`, and returns whether any of
+// it now has to be sent again.
+pub fn Job.write_off(edit self, first: Int, until: Int) -> Bool {
+  var has_lost_data = false
+  for _, edit upload in @uploads {
+    unsent = upload.unsent_bytes()
+    upload.write_off(first, until)
+    if upload.unsent_bytes() > unsent { has_lost_data = true }
+  }
+
+  has_lost_data
+}

@@ -1,0 +1,43 @@
+import ./samples { job_at_base, two_steps }
+
+test "the base computes as far as the split, and then ships" {
+  var job = job_at_base(:mainland, 1)
+  expect job.wants_machine() and job.next_piece(9000, 0) is none
+  expect job.work(100) is none
+  expect job.work(99) is none
+  expect job.work(1) == 0
+  expect not job.wants_machine()
+  expect job.next_piece(9000, 3) == Span { start: 0, end: 6000 }
+}
+
+test "a result isn't shipped away from its readers" {
+  readers = each(Site.all)
+  var job = Job { ..job_at_base(readers, 2), progress: Progress { stage: 2 } }
+  expect (job.next_piece(9000, 0) is none) == (readers == :base)
+}
+
+test "the base stops once the mainland is past the split, unless it wants the result itself" {
+  split = each(0..=2)
+  var job = job_at_base(:base, split)
+  job.hear(Status { progress: Progress { stage: 2 }, received: Map() }, 5)
+  expect job.next_piece(9000, 6) is none
+  expect job.wants_machine() == (split == 2)
+}
+
+test "the mainland waits for the last missing byte" {
+  var job = Job { id: 0, chain: two_steps(:base), site: :mainland }
+  job.receive(1, Span { start: 1, end: 6000 })
+  job.receive(1, Span { start: 1, end: 6000 })
+  expect not job.wants_machine()
+  job.receive(1, Span { start: 0, end: 1 })
+  expect job.wants_machine()
+}
+
+test "a repeated or an earlier stage doesn't undo work" {
+  var job = Job { id: 0, chain: two_steps(:base), site: :mainland }
+  job.receive(1, Span { start: 0, end: 6000 })
+  _ = job.work(100)
+  job.receive(1, Span { start: 0, end: 6000 })
+  job.receive(0, Span { start: 0, end: 20_000 })
+  expect job.progress == Progress { stage: 1, work: 100 }
+}

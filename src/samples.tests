@@ -1,0 +1,25 @@
+// Values that several modules' tests start from.
+import ./chain { Chain, Site, Stage, Step }
+import ./frame { Progress }
+import ./job { Job }
+import ./plan { Estimate, Plan }
+
+pub fn two_steps(readers: Site) -> Chain {
+  steps: List<Step> = [
+    Step { name: "reduce", base_time: 2, mainland_time: 1, output: 6000 },
+    Step { name: "fit", base_time: 200, mainland_time: 3, output: 100 },
+  ]
+  Chain { name: "radar", collected: 0, size: 20_000, readers, due: 600, steps }
+}
+
+pub fn job_at_base(readers: Site, split: Stage) -> Job {
+  var estimates = List.filled(3, Estimate { finish: none, link_bytes: 0 })
+  estimates[split].finish = 0
+  Job {
+    id: 0,
+    chain: two_steps(readers),
+    site: :base,
+    progress: Progress { stage: 0 },
+    plan: Plan(estimates),
+  }
+}
