@@ -1,0 +1,57 @@
+import ./forecast { Outlook }
+import ./frame { Status }
+import ./samples { job_at_base }
+import ./scenario { Setup }
+import ./spans { Span }
+import ./timetable { Timetable, Window }
+
+// The link is always open, and carries 5,000 bytes of data a minute.
+fn forecast_with(base_speed: units.Percent) -> Forecast {
+  window = Window { opens: 0, length: 1440, rate: 100, reserved: 0 }
+  setup = Setup { timetable: Timetable { windows: [window] } }
+  Forecast(setup, Outlook { base_speed, mainland_speed: 100, link_from: 0 })
+}
+
+test "the bytes already sent can be what keeps a plan" {
+  // Raw data takes 4 minutes to send. Reducing it and sending that takes 2 and 2.
+  var job = job_at_base(:mainland, 0)
+  _ = job.work(100)
+
+  var half_sent = copy job
+  _ = half_sent.next_piece(10_000, 9)
+  expect decide(edit half_sent, forecast_with(100), 10) is none
+
+  expect decide(edit job, forecast_with(100), 10) == Decision {
+    chain: 0,
+    dropped: Choice { split: 0, finish: 18 },
+    chosen: Choice { split: 1, finish: 16 },
+  }
+}
+
+test "data that's all sent is taken to have arrived, until it's written off" {
+  var job = job_at_base(:mainland, 0)
+  _ = job.next_piece(20_000, 9)
+  expect route_for(job, 0, 50) == Route { start: 10, legs: [:compute(:mainland, [100, 300])] }
+  expect job.write_off(0, 50)
+  expect route_for(job, 0, 50).link_bytes() == 20_000
+}
+
+test "the mainland's progress counts from when it was reported" {
+  var job = job_at_base(:base, 0)
+  job.hear(Status { progress: Progress { stage: 1, work: 50 }, received: Map() }, 7)
+  expect route_for(job, 0, 50)
+    == Route { start: 7, legs: [:compute(:mainland, [250]), :ship(:base, 100)] }
+}
+
+test "the part of a result that has come south counts too" {
+  var job = job_at_base(:base, 0)
+  job.hear(Status { progress: Progress { stage: 2 }, received: Map() }, 7)
+  job.receive(2, Span { start: 0, end: 60 })
+  expect route_for(job, 0, 8).link_bytes() == 40
+}
+
+test "a chain is planned around the more urgent ones" {
+  var jobs = List.filled_by(2, id => Job { ..job_at_base(:mainland, 0), id, plan: none })
+  expect review(edit jobs, forecast_with(50), 0).map(decision => decision.chosen)
+    == [Choice { split: 0, finish: 8 }, Choice { split: 1, finish: 9 }]
+}
