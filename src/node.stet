@@ -1,0 +1,196 @@
+// The rules that each site follows. A node knows the other site only by the frames that it gets.
+//
+// Each minute, its caller calls `receive` for each frame that arrived, then `begin_minute`,
+// `transmit` if a window is open, and `work`.
+import ./chain { ChainId, Site, full_speed }
+import ./contact { Contact }
+import ./forecast { Forecast, Outlook }
+import ./frame { Chunk, Frame, Progress }
+import ./job { Job }
+import ./ledger { Ledger, Publication }
+import ./planner { Decision }
+import ./scenario { Setup }
+import ./timetable { Window, header_bytes }
+import ./units { Minutes, Percent }
+
+// Why the base reviews its plans. If several apply at once, it reports the first.
+pub table Reason | text: Str {
+  window_lost    | "the window was lost"
+  base_speed     | "the base changed speed"
+  mainland_speed | "the mainland changed speed"
+  new_dataset    | "a dataset was collected"
+  contact_made   | "contact was made"
+  data_lost      | "data was lost on the link"
+  window_closed  | "the window closed"
+  chain_finished | "another chain finished"
+}
+
+pub data LoggedDecision { at: Minutes, reason: Reason, decision: Decision }
+pub data FinishedStep { step: Size, at: Minutes }
+
+pub type Node {
+  pub readonly site: Site,
+  setup: Setup,
+  jobs: List<Job> = [],          // the most urgent first
+  closed: Set<ChainId> = Set(),  // known to be published, here or at the other site
+  contact: Contact = Contact(),
+  speed: Percent = full_speed,
+  latest: Frame? = none,  // the other site's newest frame
+  review_reason: Reason? = none,
+  pub readonly ledger: Ledger,
+  pub readonly decisions: List<LoggedDecision> = [],
+  pub readonly finished_steps: Map<ChainId, List<FinishedStep>> = Map(),
+}
+
+pub fn Node.new(site: Site, setup: Setup) -> Node {
+  Node { site, setup, ledger: Ledger(site, setup.chains.map(each => each.readers)) }
+}
+
+// A dataset has been collected here.
+pub fn Node.collect(edit self, id: ChainId) {
+  require @site == :base
+
+  index = @open(id)
+  @jobs[index].progress = Progress { stage: 0 }
+  @ask_for_review(:new_dataset)
+}
+
+pub fn Node.receive(edit self, now: Minutes, frame: Frame) {
+  if @contact.hear(now) { @ask_for_review(:contact_made) }
+  for id in frame.published { @close(id) }
+  for chunk in frame.chunks {
+    if @closed.has(chunk.chain) { continue }
+    index = @open(chunk.chain)
+    had_result = @jobs[index].has_result()
+    @jobs[index].receive(chunk.stage, chunk.span)
+    if @jobs[index].has_result() and not had_result { @offer(chunk.chain, now, @site.other()) }
+  }
+
+  // A late frame's data is still good, but its news is stale.
+  is_stale = @latest is some(latest) and latest.sent_at >= frame.sent_at
+  if not is_stale { @read_news(frame) }
+}
+
+fn Node.read_news(edit self, frame: Frame) {
+  if frame.speed != @peer_speed() { @ask_for_review(:mainland_speed) }
+  @latest = frame
+
+  var has_lost_data = false
+  for edit each in @jobs {
+    if frame.statuses.get(each.id) is some(status) { each.hear(status, frame.sent_at) }
+
+    // What was sent before this frame was written should have been confirmed by it.
+    if each.write_off(0, frame.sent_at) { has_lost_data = true }
+  }
+
+  if has_lost_data { @ask_for_review(:data_lost) }
+}
+
+// `speed` is what the node measures its own machines to be doing.
+pub fn Node.begin_minute(edit self, now: Minutes, speed: Percent) {
+  if speed != @speed { @ask_for_review(:base_speed) }
+  @speed = speed
+
+  match @contact.advance(now, @setup.timetable.pass_at(now)) {
+    some(:lost(pass)) => {
+      for edit each in @jobs { _ = each.write_off(pass.opens, now) }
+      @ask_for_review(:window_lost)
+    }
+    some(:closed) => @ask_for_review(:window_closed)
+    none => {}
+  }
+
+  if @review_reason.take() is some(reason) { @review(now, reason) }
+}
+
+// Returns none if the reserve leaves no room even for a header.
+pub fn Node.transmit(edit self, now: Minutes, window: Window) -> Frame? {
+  claim if result is some(sent) {
+    header_bytes + sent.chunks.sum(chunk => chunk.span.size()) <= window.spare()
+  }
+
+  if window.spare() < header_bytes { return none }
+  room = if @contact.is_lost() { 0 } else { window.payload() }
+  chunks = fill(edit @jobs, room, now)
+  statuses = Map.of(@jobs, each => (each.id, each.status()))
+  Frame { sent_at: now, speed: @speed, statuses, published: @news_of_publications(), chunks }
+}
+
+fn fill(edit jobs: [Job], room: Size, now: Minutes) -> List<Chunk> {
+  claim result.sum(chunk => chunk.span.size()) <= room
+
+  var chunks = List<Chunk>(), left: Int = room
+  for edit each in jobs {
+    invariant left >= 0 and chunks.sum(chunk => chunk.span.size()) + left == room
+
+    while left > 0 and each.next_piece(left, now) is some(span) {
+      invariant left >= 0 and chunks.sum(chunk => chunk.span.size()) + left == room
+
+      chunks.push(Chunk { chain: each.id, stage: each.goal(), span })
+      left -= span.size()
+    }
+  }
+
+  chunks
+}
+
+// The other site is told again in every frame, until it stops listing the chain as unfinished.
+fn Node.news_of_publications(self) -> List<ChainId> {
+  latest = @latest else return []
+  latest.statuses.keys().filter(id => @closed.has(id))
+}
+
+// Gives each machine to one of the most urgent jobs, for the minute that ends at `until`.
+pub fn Node.work(edit self, until: Minutes) {
+  var idle: Int = @setup.machines_at(@site), results = List<ChainId>()
+  for edit each in @jobs {
+    if idle == 0 { break }
+    if not each.wants_machine() { continue }
+    idle -= 1
+    step = each.work(@speed) else continue
+    @finished_steps.get_or_insert(each.id, []).push(FinishedStep { step, at: until })
+    if each.has_result() { results.push(each.id) }
+  }
+
+  for id in results { @offer(id, until, @site) }
+}
+
+fn Node.peer_speed(self) -> Percent { @latest?.speed else full_speed }
+
+// Only the base plans, since it holds every dataset and all that has been made from them there.
+fn Node.ask_for_review(edit self, reason: Reason) {
+  has_weightier = @review_reason is some(other) and Int(other) < Int(reason)
+  if @site == :base and not has_weightier { @review_reason = reason }
+}
+
+fn Node.review(edit self, now: Minutes, reason: Reason) {
+  outlook = Outlook {
+    base_speed: @speed,
+    mainland_speed: @peer_speed(),
+    link_from: @contact.usable_from(now),
+  }
+
+  for decision in planner.review(edit @jobs, Forecast(@setup, outlook), now) {
+    @decisions.push(LoggedDecision { at: now, reason, decision })
+  }
+}
+
+// Returns the index of the chain's job, which is added if it's new.
+fn Node.open(edit self, id: ChainId) -> Int {
+  index = @jobs.partition_point(each => each.id < id)
+  if @jobs.get(index)?.id != id {
+    @jobs.insert(index, Job { id, chain: @setup.chains[id], site: @site })
+  }
+
+  index
+}
+
+fn Node.offer(edit self, id: ChainId, now: Minutes, computed_at: Site) {
+  if @ledger.offer(Publication { chain: id, at: now, computed_at }) { @close(id) }
+}
+
+fn Node.close(edit self, id: ChainId) {
+  if not @closed.add(id) { return }
+  @jobs.retain(each => each.id != id)
+  @ask_for_review(:chain_finished)
+}

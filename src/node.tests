@@ -1,0 +1,59 @@
+import ./samples { two_steps }
+import ./spans { Span }
+import ./timetable { Timetable }
+
+// It's always open, and carries 5,000 bytes of data a minute.
+const a_window = Window { opens: 0, length: 1440, rate: 150, reserved: 50 }
+
+fn node_at(site: Site, readers: Site) -> Node {
+  timetable = Timetable { windows: [a_window] }
+  Node(site, Setup { timetable, chains: [two_steps(readers), two_steps(readers)] })
+}
+
+fn Node.frame_at(edit self, now: Minutes) -> Frame {
+  @transmit(now, a_window) else panic("the window has room")
+}
+
+fn whole(stage: chain.Stage) -> Frame {
+  span = Span { start: 0, end: two_steps(:base).size_at(stage) }
+  Frame { sent_at: 0, speed: 100, chunks: [Chunk { chain: 0, stage, span }] }
+}
+
+test "the most urgent chain gets the link, and only what isn't reserved" {
+  var base = node_at(:base, :mainland)
+  base.collect(1)
+  base.collect(0)
+  base.begin_minute(0, 0)
+  expect base.frame_at(0).chunks
+    == [Chunk { chain: 0, stage: 0, span: Span { start: 0, end: 5000 } }]
+  expect base.transmit(1, Window { ..a_window, reserved: 134 }) is none
+}
+
+test "a result that arrives after the site has computed its own is dropped" {
+  var mainland = node_at(:mainland, :mainland)
+  mainland.receive(1, whole(1))
+  for until in 2..=4 { mainland.work(until) }
+  mainland.receive(4, whole(2))
+  expect mainland.ledger.entries == [Publication { chain: 0, at: 4, computed_at: :mainland }]
+  expect mainland.jobs.is_empty()
+}
+
+test "the mainland stops when it hears that the base has published, and late data is ignored" {
+  var base = node_at(:base, :base), mainland = node_at(:mainland, :base)
+  mainland.receive(1, whole(1))
+  base.offer(0, 1, :base)
+  base.receive(2, mainland.frame_at(1))
+  mainland.receive(3, base.frame_at(2))
+  mainland.receive(3, whole(1))
+  expect mainland.jobs.is_empty() and mainland.ledger.entries.is_empty()
+
+  base.receive(4, mainland.frame_at(3))
+  expect base.frame_at(4).published.is_empty()
+}
+
+test "a late frame doesn't replace newer news" {
+  var base = node_at(:base, :base)
+  base.receive(6, Frame { sent_at: 5, speed: 20 })
+  base.receive(7, Frame { sent_at: 4, speed: 100 })
+  expect base.peer_speed() == 20
+}
