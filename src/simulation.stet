@@ -1,0 +1,70 @@
+// Drives the two nodes and the link, a minute at a time.
+import ./chain { ChainId, Site }
+import ./ledger { Publication }
+import ./network { Network }
+import ./node { Node }
+import ./scenario { Scenario }
+import ./units { Minutes }
+
+pub type Simulation {
+  pub readonly scenario: Scenario,
+  pub readonly now: Minutes = 0,
+  pub readonly base: Node,
+  pub readonly mainland: Node,
+  pub readonly link: Network,
+}
+
+// Runs until every result is published, or the time is up.
+pub fn run(take given: Scenario, seed: Int) -> Simulation {
+  var simulation = Simulation(given, seed)
+  while simulation.now < simulation.scenario.time_limit and not simulation.is_finished() {
+    simulation.tick()
+  }
+
+  simulation
+}
+
+fn Simulation.new(take given: Scenario, seed: Int) -> Simulation {
+  Simulation {
+    base: Node(:base, given.setup),
+    mainland: Node(:mainland, given.setup),
+    link: Network(given.trouble, seed),
+    scenario: given,
+  }
+}
+
+pub fn Simulation.node_at(self, site: Site) -> read Node {
+  if site == :base { @base } else { @mainland }
+}
+
+pub fn Simulation.publication(self, id: ChainId) -> Publication? {
+  readers = @scenario.setup.chains[id].readers
+  @node_at(readers).ledger.entries.first_where(entry => entry.chain == id)
+}
+
+fn Simulation.is_finished(self) -> Bool {
+  @base.ledger.entries.size + @mainland.ledger.entries.size == @scenario.setup.chains.size
+}
+
+fn Simulation.tick(edit self) {
+  for id, each in @scenario.setup.chains {
+    if each.collected == @now { @base.collect(id) }
+  }
+
+  scheduled = @scenario.setup.timetable.pass_at(@now)
+  for site in Site.all {
+    edit running = if site == :base { @base } else { @mainland }
+    running.begin_minute(@now, @scenario.trouble.speed_at(site, @now))
+    if scheduled is some(pass) and running.transmit(@now, pass.window) is some(frame) {
+      @link.send(site.other(), frame, pass)
+    }
+
+    running.work(@now + 1)
+  }
+
+  @now += 1
+  for delivery in @link.deliver(@now) {
+    edit receiver = if delivery.to == :base { @base } else { @mainland }
+    receiver.receive(@now, delivery.frame)
+  }
+}

@@ -1,0 +1,108 @@
+// Stories with one chain, whose times were worked out by hand.
+import ./parser
+
+// The window is open from minute 60 to 120, and carries 59 kB of data a minute.
+fn story(lines: Str) -> Simulation {
+  run(parser.parse("window at=1h for=1h rate=2kB/s reserved=1kB/s\n{lines}"), 1)
+}
+
+// Each of the base's decisions, as its time, its reason and the split that it chose.
+fn Simulation.choices(self) -> List<(Int, node.Reason, Int)> {
+  @base.decisions.map(logged => (Int(logged.at), logged.reason, Int(logged.decision.chosen.split)))
+}
+
+fn Simulation.all_published(self) -> List<Publication> {
+  @base.ledger.entries + @mainland.ledger.entries
+}
+
+fn Simulation.go_on_for(edit self, minutes: Int) {
+  for _ in 0..minutes { @tick() }
+}
+
+test "the base reduces the data, and the mainland does the heavy step" {
+  ended = story("""
+    chain radar at=0m size=1GB readers=mainland due=1d
+    step reduce base=30m mainland=1m output=590kB
+    step invert base=5d mainland=20m output=1kB
+    """)
+  expect ended.choices() == [(0, :new_dataset, 1)]
+  expect ended.all_published() == [Publication { chain: 0, at: 90, computed_at: :mainland }]
+}
+
+test "a transfer that's broken off resumes in the next window" {
+  // It needs 80 minutes of the link, and gets 30 on the first day. The outage takes the receipt for
+  // the last of those, so 51 are left.
+  ended = story("""
+    chain radar at=0m size=4720kB readers=mainland due=1d
+    step invert base=5d mainland=20m output=1kB
+    outage at=90m for=1h
+    """)
+  expect ended.choices() == [(0, :new_dataset, 0)]
+  expect ended.publication(0)?.at == 1440 + 60 + 51 + 20
+}
+
+test "the base ships the raw data after all when its machine falls behind" {
+  ended = story("""
+    chain ice at=0m size=2950kB readers=base due=1d
+    step map base=100m mainland=5m output=1kB
+    slowdown site=base at=20m for=1d speed=50%
+    """)
+  expect ended.choices() == [(0, :new_dataset, 1), (20, :base_speed, 0)]
+  expect ended.all_published() == [Publication { chain: 0, at: 116, computed_at: :mainland }]
+}
+
+test "the base takes the work back when it hears that the mainland has stopped" {
+  ended = story("""
+    chain ice at=0m size=59kB readers=base due=1d
+    step map base=100m mainland=20m output=1kB
+    slowdown site=mainland at=70m for=1d speed=0%
+    """)
+  expect ended.choices() == [(0, :new_dataset, 0), (71, :mainland_speed, 1)]
+  expect ended.all_published() == [Publication { chain: 0, at: 171, computed_at: :base }]
+}
+
+test "a plan that changes back still has the bytes that it sent" {
+  // It needs 30 minutes of the link. 20 come before the outage, and 10 from minute 91.
+  ended = story("""
+    chain ice at=0m size=1770kB readers=base due=1d
+    step map base=5h mainland=5m output=1kB
+    outage at=80m for=10m
+    """)
+  expect ended.choices() == [(0, :new_dataset, 0), (85, :window_lost, 1), (91, :contact_made, 0)]
+  expect ended.all_published() == [Publication { chain: 0, at: 107, computed_at: :mainland }]
+}
+
+test "both sites finish a step in an outage, and readers at the base get one result" {
+  var ended = story("""
+    chain ice at=0m size=590kB readers=base due=1d
+    step map base=5h mainland=20m output=1kB
+    outage at=80m for=1h
+    """)
+  ended.go_on_for(1440)
+  expect ended.choices() == [(0, :new_dataset, 0), (85, :window_lost, 1)]
+  expect ended.mainland.finished_steps[0] == [node.FinishedStep { step: 0, at: 90 }]
+  expect ended.all_published() == [Publication { chain: 0, at: 385, computed_at: :base }]
+}
+
+test "both sites finish a step after a lost receipt, and readers on the mainland get one result" {
+  var ended = story("""
+    chain ice at=1h size=590kB readers=mainland due=1d
+    step map base=5h mainland=20m output=1kB
+    outage at=70m for=1h
+    """)
+  ended.go_on_for(2880)
+  expect ended.choices() == [(60, :new_dataset, 0), (75, :window_lost, 1)]
+  expect ended.base.finished_steps[0] == [node.FinishedStep { step: 0, at: 375 }]
+  expect ended.all_published() == [Publication { chain: 0, at: 90, computed_at: :mainland }]
+}
+
+test "nothing at all is sent in a window that's wholly reserved" {
+  given = parser.parse("""
+    run for=2d
+    window at=1h for=1h rate=2kB/s reserved=2kB/s
+    chain ice at=0m size=1B readers=mainland due=1d
+    step map base=1m mainland=1m output=1B
+    """)
+  ended = run(given, 1)
+  expect ended.now == 2880 and ended.link.usage.is_empty() and ended.publication(0) is none
+}
