@@ -1,0 +1,34 @@
+import server/scenarios { CommandResult, run_command, write_file }
+
+const storm: Str = embed "../examples/storm.txt"
+const storm_report: Str = embed "../examples/storm.out"
+
+fn with_scenario(text: Str, scene: fn()) {
+  scenarios.run(main, autostart: false, () => {
+    write_file("in", text)
+    scene()
+  })
+}
+
+test "the example prints its report, and another seed gives another run" with scenarios {
+  with_scenario(storm, () => {
+    expect run_command("in") == CommandResult { stdout: storm_report }
+    other = run_command("in --seed 2")
+    expect other.exit_code == 0 and other.stdout != storm_report
+  })
+}
+
+test "a mistake is reported with its line" with scenarios {
+  with_scenario("run for=1d\noutage at=1h\n", () => {
+    expect run_command("in")
+      == CommandResult { exit_code: 1, stderr: "ship-north: line 2: for= is missing\n" }
+  })
+}
+
+test "a missing file or operand exits with 2" with scenarios {
+  with_scenario("", () => {
+    expect run_command("x")
+      == CommandResult { exit_code: 2, stderr: "ship-north: \"x\": no such file or folder\n" }
+    expect run_command("").exit_code == 2
+  })
+}

@@ -1,0 +1,150 @@
+// What a run's user reads: the decisions, where each step ran, the link's usage and the results.
+import unicode { Align }
+import ./chain { Chain, ChainId, Site }
+import ./planner { Choice }
+import ./simulation { Simulation }
+import ./timetable { Pass }
+import ./units { Minutes, show_bytes, show_length, show_time }
+
+type Row = List<Text>
+
+pub fn render(run: Simulation) -> Text {
+  [plans(run), steps(run), link(run), results(run), summary(run)].join("\n")
+}
+
+fn section(title: Str, take heading: Row, take rows: List<Row>, alignments: [Align] = []) -> Text {
+  if rows.is_empty() { return "{title}\nnone\n" }
+  rows.insert(0, heading)
+  "{title}\n{unicode.format_table(rows, alignments)}"
+}
+
+fn plans(run: Simulation) -> Text {
+  var rows = List<Row>()
+  for logged in run.base.decisions {
+    decision = logged.decision
+    subject = run.scenario.setup.chains[decision.chain]
+    var row: Row = [
+      show_time(logged.at),
+      subject.name,
+      describe(subject, decision.chosen),
+      show_finish(decision.chosen),
+    ]
+    if decision.dropped is some(dropped) { row.append([show_finish(dropped), logged.reason.text]) }
+    rows.push(row)
+  }
+
+  section("PLANS", ["time", "chain", "plan", "estimate", "old plan's", "reviewed because"], rows)
+}
+
+fn describe(subject: Chain, choice: Choice) -> Text {
+  if choice.split == 0 { return "ship raw data" }
+  if choice.split == subject.last_stage() { return "all at base" }
+  "ship after {subject.steps[choice.split - 1].name}"
+}
+
+fn show_finish(choice: Choice) -> Text {
+  if choice.finish is some(minute) { show_time(minute) } else { "never" }
+}
+
+fn steps(run: Simulation) -> Text {
+  var rows = List<Row>()
+  for id, subject in run.scenario.setup.chains {
+    split = published_split(run, id)
+    for index, step in subject.steps {
+      var row: Row = [subject.name, step.name]
+      times = Site.all.map(site => finished_at(run, site, id, index))
+      for time in times { row.push(time.map(minute => show_time(minute)) else "-") }
+      if split is some(stage) {
+        used: Site = if index < stage { :base } else { :mainland }
+        is_doubled = times.all(time => time is not none)
+        row.push(if is_doubled { "{used.name} (the other was discarded)" } else { used.name })
+      }
+
+      rows.push(row)
+    }
+  }
+
+  section("STEPS", ["chain", "step", "done at base", "done on mainland", "copy used"], rows)
+}
+
+fn finished_at(run: Simulation, site: Site, id: ChainId, step: Int) -> Minutes? {
+  finished = try run.node_at(site).finished_steps.get(id)
+  finished.first_where(each => each.step == step)?.at
+}
+
+// How many of the steps behind the published result ran at the base. That needn't be the last
+// plan's split, since the mainland carries on with whatever it has been sent.
+fn published_split(run: Simulation, id: ChainId) -> Int? {
+  publication = try run.publication(id)
+  var split: Int = run.scenario.setup.chains[id].last_stage()
+  if publication.computed_at == :mainland {
+    while split > 0 and finished_at(run, :mainland, id, split - 1) is not none { split -= 1 }
+  }
+
+  split
+}
+
+fn link(run: Simulation) -> Text {
+  var rows = List<Row>()
+  for usage in run.link.usage {
+    window = usage.pass.window
+    peak = max(usage.north.busiest_minute, usage.south.busiest_minute).ceil_div(60)
+    rows.push([
+      show_time(usage.pass.opens),
+      show_length(window.length),
+      show_rate(window.rate),
+      show_rate(window.reserved),
+      show_rate(peak),
+      show_bytes(usage.north.sent),
+      show_bytes(usage.south.sent),
+      show_bytes(usage.north.lost + usage.south.lost),
+      show_length(minutes_down(run, usage.pass)),
+    ])
+  }
+
+  heading: Row = [
+    "window", "length", "rate", "reserved", "our peak", "north", "south", "lost", "outage",
+  ]
+  section("LINK", heading, rows, [Align.left] + List.filled(8, Align.right))
+}
+
+fn minutes_down(run: Simulation, pass: Pass) -> Int {
+  var count = 0
+  for minute in pass.opens..min(pass.closes, run.now) {
+    if run.scenario.trouble.is_link_down(minute) { count += 1 }
+  }
+
+  count
+}
+
+fn show_rate(bytes_per_second: Int) -> Text { "{show_bytes(bytes_per_second)}/s" }
+
+fn results(run: Simulation) -> Text {
+  var rows = List<Row>()
+  for id, subject in run.scenario.setup.chains {
+    reached = run.publication(id)?.at
+    rows.push([
+      subject.name,
+      subject.readers.name,
+      show_time(subject.collected),
+      show_time(subject.deadline()),
+      reached.map(minute => show_time(minute)) else "-",
+      verdict(reached, subject.deadline()),
+    ])
+  }
+
+  section("RESULTS", ["chain", "readers", "collected", "deadline", "reached readers"], rows)
+}
+
+fn verdict(reached: Minutes?, deadline: Int) -> Text {
+  minute = reached else return "unfinished"
+  if minute <= deadline { "on time" } else { "late by {show_length(minute - deadline)}" }
+}
+
+fn summary(run: Simulation) -> Text {
+  chains = run.scenario.setup.chains
+  published = run.base.ledger.entries + run.mainland.ledger.entries
+  on_time = published.count(entry => entry.at <= chains[entry.chain].deadline())
+  "The run ended at {show_time(run.now)}: {on_time} on time, {published.size - on_time} late, "
+    + "{chains.size - published.size} unfinished.\n"
+}

@@ -1,0 +1,43 @@
+import ./parser
+
+// The report's lines, with one space between words.
+fn lines_for(scenario: Str) -> List<Text> {
+  render(simulation.run(parser.parse(scenario), 1))
+    .lines()
+    .map(line => line.words().list().join(" "))
+}
+
+test verdict {
+  60, 60   => "on time"
+  121, 60  => "late by 1h1m"
+  none, 60 => "unfinished"
+}
+
+test "a result with no way to its readers is unfinished, and no copy of its step is used" {
+  lines = lines_for("""
+    run for=1d
+    chain ice at=0m size=1MB readers=mainland due=1h
+    step map base=10m mainland=1m output=1kB
+    chain wind at=0m size=1MB readers=base due=1m
+    step mean base=5m mainland=1m output=1kB
+    """)
+  expect lines.has("0d 00:00 ice all at base never")
+  expect lines.has("ice map 0d 00:15 -")
+  expect lines.has("ice mainland 0d 00:00 0d 01:00 - unfinished")
+  expect lines.has("The run ended at 1d 00:00: 0 on time, 1 late, 1 unfinished.")
+}
+
+test "the copy that's used is the one that was published, whatever the last plan was" {
+  lines = lines_for("""
+    window at=0m for=1h rate=2kB/s reserved=1kB/s
+    chain ice at=0m size=59kB readers=mainland due=1d
+    step trim base=10m mainland=1m output=59kB
+    step map base=5h mainland=1h output=1kB
+    outage at=1m for=1h
+    """)
+  expect lines.has("0d 00:06 ice all at base 1d 00:01 1d 01:02 the window was lost")
+  expect lines.has("ice trim 0d 00:16 0d 00:02 mainland (the other was discarded)")
+  expect lines.has("ice map - 0d 01:02 mainland")
+}
+
+expect lines_for("").has("The run ended at 0d 00:00: 0 on time, 0 late, 0 unfinished.")
