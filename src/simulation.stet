@@ -47,6 +47,11 @@ fn Simulation.is_finished(self) -> Bool {
 }
 
 fn Simulation.tick(edit self) {
+  @run_nodes()
+  @end_minute()
+}
+
+fn Simulation.run_nodes(edit self) {
   for id, each in @scenario.setup.chains {
     if each.collected == @now { @base.collect(id) }
   }
@@ -61,7 +66,9 @@ fn Simulation.tick(edit self) {
 
     running.work(@now + 1)
   }
+}
 
+fn Simulation.end_minute(edit self) {
   @now += 1
   for delivery in @link.deliver(@now) {
     edit receiver = if delivery.to == :base { @base } else { @mainland }

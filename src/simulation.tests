@@ -1,5 +1,9 @@
-// Stories with one chain, whose times were worked out by hand.
+// First come stories with one chain, whose times were worked out by hand, and then random worlds.
+import random
+import ./audit { Audit }
+import ./model
 import ./parser
+import ./worlds
 
 // The window is open from minute 60 to 120, and carries 59 kB of data a minute.
 fn story(lines: Str) -> Simulation {
@@ -105,4 +109,49 @@ test "nothing at all is sent in a window that's wholly reserved" {
     """)
   ended = run(given, 1)
   expect ended.now == 2880 and ended.link.usage.is_empty() and ended.publication(0) is none
+}
+
+test "in calm weather, a lone chain is as quick as the best split in a plain model" (seed: Int) {
+  var rng = random.new(seed)
+  setup = worlds.setup(edit rng, 1)
+  quickest =
+    List.filled_by(setup.chains[0].steps.size + 1, split => model.finish(setup, split)).min()
+  expect run(Scenario { setup }, seed).publication(0)?.at == quickest
+}
+
+test "in calm weather, chains that start together finish just when was first estimated" (
+  seed: Int,
+) {
+  var rng = random.new(seed)
+  var setup = worlds.setup(edit rng, 5)
+  for edit each in setup.chains { each.collected = 0 }
+
+  ended = run(Scenario { setup }, seed)
+  expect ended.base.decisions.size == 5
+  for logged in ended.base.decisions {
+    expect ended.publication(logged.decision.chain) is some(published)
+      and published.at == logged.decision.chosen.finish
+  }
+}
+
+test "every rule holds through outages, slowdowns and noise" (seed: Int) {
+  set_time_limit(120s)
+  var rng = random.new(seed)
+  setup = worlds.setup(edit rng, 5)
+  var running = Simulation(Scenario { setup, trouble: worlds.trouble(edit rng, setup) }, seed)
+  var audit = Audit(setup)
+
+  // It goes on for a day after the last result, to give second copies time to turn up.
+  var minutes_left = 1440
+  while minutes_left > 0 and running.now < running.scenario.time_limit {
+    running.run_nodes()
+    audit.watch(running.link, running.now)
+    running.end_minute()
+    if running.is_finished() { minutes_left -= 1 }
+  }
+
+  audit.check_reserve(running.link.usage)
+  audit.check_plans(running.base.decisions)
+  for site in Site.all { audit.check_inputs(running.node_at(site)) }
+  expect running.all_published().map(entry => entry.chain).sorted() == [0, 1, 2, 3, 4]
 }

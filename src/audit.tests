@@ -1,0 +1,108 @@
+// Checks the rules from outside the nodes, by tapping the link and reading their logs.
+import ./chain { Site }
+import ./frame { Chunk }
+import ./network { Delivery, Network, Usage }
+import ./node { LoggedDecision, Node }
+import ./scenario { Setup }
+import ./spans { Span }
+import ./units { Minutes, horizon }
+
+// One stage of one chain, at one site.
+data Item { site: Site, chain: Int, stage: Int }
+data Arrival { at: Int, span: Span }
+
+pub type Audit {
+  setup: Setup,
+  arrivals: Map<Item, List<Arrival>> = Map(),
+  receipts: Map<Item, Set<Span>> = Map(),  // what the site has been told that the other one has
+}
+
+pub fn Audit.new(take setup: Setup) -> Audit { Audit { setup } }
+
+// Takes a copy of the link, just after the nodes have sent this minute's frames.
+pub fn Audit.watch(edit self, take link: Network, now: Minutes) {
+  in_flight = link.deliver(horizon)
+  for delivery in in_flight {
+    if delivery.frame.sent_at != now { continue }
+    for chunk in delivery.frame.chunks { @check_is_needed(delivery.to.other(), chunk) }
+  }
+
+  for delivery in in_flight {
+    if delivery.due == now + 1 { @record(delivery) }
+  }
+}
+
+fn Audit.check_is_needed(self, sender: Site, chunk: Chunk) {
+  known = @receipts.get(Item { site: sender, chain: chunk.chain, stage: chunk.stage }) else return
+  expect known.all(span => span.end <= chunk.span.start or chunk.span.end <= span.start)
+}
+
+fn Audit.record(edit self, delivery: Delivery) {
+  for chunk in delivery.frame.chunks {
+    item = Item { site: delivery.to, chain: chunk.chain, stage: chunk.stage }
+    @arrivals.get_or_insert(item, []).push(Arrival { at: delivery.due, span: chunk.span })
+  }
+
+  for id, status in delivery.frame.statuses {
+    for stage, received in status.received {
+      @receipts.get_or_insert(Item { site: delivery.to, chain: id, stage }, Set())
+        .extend(received.spans)
+    }
+  }
+}
+
+pub fn Audit.check_reserve(self, usage: [Usage]) {
+  for used in usage {
+    expect @setup.timetable.windows.first_where(each => each.opens == used.pass.opens % 1440)
+        is some(window)
+      and max(used.north.busiest_minute, used.south.busiest_minute)
+        <= (window.rate - window.reserved) * 60
+  }
+}
+
+pub fn Audit.check_plans(self, log: [LoggedDecision]) {
+  var splits = Map<Int, Size>()
+  for logged in log {
+    decision = logged.decision
+    expect decision.dropped?.split == splits.put(decision.chain, decision.chosen.split)
+    if decision.dropped is some(dropped) {
+      expect decision.chosen.finish is some(finish) and finish < (dropped.finish else (horizon + 1))
+    }
+  }
+
+  expect splits.size == @setup.chains.size
+}
+
+// Each step had its whole input for at least its running time, and each result was all there.
+pub fn Audit.check_inputs(self, checked: Node) {
+  for id, finished in checked.finished_steps {
+    for each in finished {
+      step = @setup.chains[id].steps[each.step]
+      minutes = if checked.site == :base { step.base_time } else { step.mainland_time }
+      expect @held(checked, id, each.step, each.at - minutes)
+    }
+  }
+
+  for entry in checked.ledger.entries {
+    expect checked.site == @setup.chains[entry.chain].readers
+    expect @held(checked, entry.chain, @setup.chains[entry.chain].steps.size, entry.at)
+  }
+}
+
+fn Audit.held(self, holder: Node, id: Size, stage: Int, minute: Int) -> Bool {
+  described = @setup.chains[id]
+  if holder.site == :base and stage == 0 { return described.collected <= minute }
+  was_computed = holder.finished_steps.get(id) is some(finished)
+    and finished.any(each => each.step == stage - 1 and each.at <= minute)
+  if was_computed { return true }
+
+  arrivals = @arrivals.get(Item { site: holder.site, chain: id, stage }) else return false
+  var reached = 0
+  for arrival in arrivals.sorted_by(each => each.span.start) {
+    if arrival.at <= minute and arrival.span.start <= reached {
+      reached = max(reached, arrival.span.end)
+    }
+  }
+
+  reached == if stage == 0 { described.size } else { described.steps[stage - 1].output }
+}

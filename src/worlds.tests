@@ -1,0 +1,76 @@
+// Random scenarios, scaled so that computing and shipping are both often worth choosing.
+import random { Rng }
+import ./chain { Chain, Site, Step }
+import ./scenario { Noise, Period, Setup, Slowdown, Trouble }
+import ./timetable { Timetable, Window }
+
+pub fn setup(edit rng: Rng, chain_count: Size) -> Setup {
+  var chains = List.filled_by(chain_count, id => random_chain(edit rng, id))
+  chains.sort_by(each => each.deadline())
+  Setup {
+    base_machines: rng.between(1, 3),
+    mainland_machines: rng.between(1, 3),
+    timetable: random_timetable(edit rng),
+    chains,
+  }
+}
+
+// Windows may touch, be a minute long or cross midnight. The first is long enough to be of use.
+fn random_timetable(edit rng: Rng) -> Timetable {
+  var windows = List<Window>(), opens = rng.below(1440)
+  for index in 0..rng.between(1, 3) {
+    length = if index > 0 and rng.chance(0.3) { rng.between(1, 6) } else { rng.between(60, 240) }
+    reserved = rng.below(2000)
+    windows.push(Window {
+      opens: opens % 1440,
+      length,
+      rate: reserved + rng.between(500, 2000),
+      reserved,
+    })
+
+    opens += length + rng.below(2) * rng.below(240)
+  }
+
+  Timetable { windows }
+}
+
+fn random_site(edit rng: Rng) -> Site { Site.all[rng.below(2)] }
+
+fn random_size(edit rng: Rng) -> Int { rng.between(1, [1000, 500_000, 4_000_000][rng.below(3)]) }
+
+fn random_chain(edit rng: Rng, id: Int) -> Chain {
+  steps = List.filled_by(rng.between(1, 4), index => Step {
+    name: "step-{index}",
+    base_time: rng.between(1, 240),
+    mainland_time: rng.between(1, 40),
+    output: random_size(edit rng),
+  })
+
+  Chain {
+    name: "chain-{id}",
+    collected: rng.below(1440),
+    size: random_size(edit rng),
+    readers: random_site(edit rng),
+    due: rng.below(2880),
+    steps,
+  }
+}
+
+// Outages and slowdowns begin in the first three days' windows. The noise never stops.
+pub fn trouble(edit rng: Rng, given: Setup) -> Trouble {
+  outages = List.filled_by(rng.below(8), _ => random_period(edit rng, given))
+  slowdowns = List.filled_by(rng.below(4), _ => Slowdown {
+    site: random_site(edit rng),
+    period: random_period(edit rng, given),
+    speed: rng.below(2) * rng.below(100),
+  })
+
+  noise = Noise { lost: rng.below(50), late: rng.below(50), repeated: rng.below(50) }
+  Trouble { outages, slowdowns, noise }
+}
+
+fn random_period(edit rng: Rng, given: Setup) -> Period {
+  window = given.timetable.windows[rng.below(given.timetable.windows.size)]
+  start = rng.below(3) * 1440 + window.opens + rng.below(window.length)
+  Period { start, length: rng.between(1, [10, 100, 1500][rng.below(3)]) }
+}
