@@ -1,0 +1,42 @@
+#!/bin/sh
+# Runs the built program, $PROGRAM, on a year of work and on the largest values that it accepts.
+set -eu
+
+expect_ending() {
+  tail -n 1 out | grep -q -- "$1" || { echo "expected '$1', but got: $(tail -n 1 out)"; exit 1; }
+}
+
+awk 'BEGIN {
+  print "run for=400d\nmachines base=2 mainland=16\nnoise lost=5% late=5% repeated=5%"
+  print "window at=2h for=3h rate=1MB/s reserved=250kB/s"
+  print "window at=14h for=90m rate=400kB/s reserved=200kB/s"
+  for (day = 0; day < 365; day += 5) print "outage at=" day "d3h for=5h"
+  for (day = 0; day < 365; day += 30) print "slowdown site=base at=" day "d for=2d speed=30%"
+  for (i = 0; i < 2000; i++) {
+    readers = i % 3 ? "mainland" : "base"
+    printf "chain c%d at=%dm size=%dMB readers=%s due=2d\n", i, i * 262, 100 + i * 977 % 4900, readers
+    printf "step clean base=%dm mainland=5m output=%dMB\n", 10 + i * 31 % 200, 1 + i * 613 % 2000
+    printf "step model base=%dm mainland=25m output=%dMB\n", 10 + i * 83 % 900, 1 + i % 50
+  }
+}' > year
+"$PROGRAM" year > out
+expect_ending ' 0 unfinished'
+grep -q 'the other was discarded' out
+"$PROGRAM" year | cmp - out
+
+cat > largest <<'END'
+run for=3650d
+machines base=9223372036854775807 mainland=9223372036854775807
+window at=23h59m for=24h rate=10GB/s reserved=0B/s
+chain endless at=0m size=1PB readers=base due=3650d
+  step first base=3650d mainland=3650d output=1PB
+  step second base=3650d mainland=3650d output=1PB
+chain huge at=3640d size=1PB readers=base due=3650d
+  step only base=3650d mainland=1m output=1PB
+chain last at=3649d23h size=1PB readers=mainland due=3650d
+  step only base=3650d mainland=1m output=1PB
+outage at=3649d23h30m for=3650d
+slowdown site=base at=1d for=3650d speed=1%
+END
+"$PROGRAM" largest > out
+expect_ending 'ended at 3650d 00:00: 1 on time, 0 late, 2 unfinished'
