@@ -13,3 +13,17 @@ SPEC.md is a short brief. These are the readings that were chosen.
 4. A broken transfer resumes: what is known to have arrived is never sent again.
 5. No step runs, and no result is published, at a site that doesn't have all of its data.
 6. Once the link and the machines work again, every result reaches its readers.
+
+## Other rules that a user would notice
+- Any gain changes a plan, even one of a minute. A base that's weeks behind therefore revises its waiting chains often.
+- Among splits that finish together, the one with the fewest bytes left to send is chosen, and then the earliest split.
+- Chains with the same deadline are served in the file's order. A chain that misses its deadline carries on, and keeps its place.
+- A step uses one machine, and can be paused and resumed at no cost. Neither site runs out of storage.
+- A node always knows its own machines' speed. Estimates assume that the latest speeds last, and that later windows will open. An estimate is "never" if it needs stopped machines or ends after day 3650.
+- The mainland carries on with what it has been sent until it hears that the result is published, even if the base has changed its plan.
+- A frame costs 1 kB besides its data, however much news it has. If the reserve leaves less than that in a minute, nothing is sent, and the window isn't in the report.
+- A frame arrives as the next minute begins, or 1 to 10 minutes after that if it's late. An outage loses the frames that are sent during it.
+- Data counts as sent until a later frame fails to confirm it or its window is lost. So data whose receipt was lost or late may be sent twice.
+- A node sends only headers in a window that it thinks is lost. A window of under five minutes is lost if all of it is silent.
+- Where slowdowns overlap, the worst one counts. Windows may not overlap.
+- A run ends as soon as every result is published. The report lists the steps that were finished by then, and not those that were only begun.
