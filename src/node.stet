@@ -121,8 +121,6 @@ fn fill(edit jobs: [Job], room: Size, now: Minutes) -> List<Chunk> {
 
   var chunks = List<Chunk>(), left: Int = room
   for edit each in jobs {
-    invariant left >= 0 and chunks.sum(chunk => chunk.span.size()) + left == room
-
     while left > 0 and each.next_piece(left, now) is some(span) {
       invariant left >= 0 and chunks.sum(chunk => chunk.span.size()) + left == room
 

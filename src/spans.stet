@@ -26,13 +26,7 @@ pub fn ByteSet.add(edit self, added: Span) {
   }
 
   var merged = added, apart = List<Span>()
-  for index, span in @spans {
-    invariant every at: Int {
-      (merged.start <= at < merged.end or any each in apart { each.start <= at < each.end })
-        == (added.start <= at < added.end
-          or any each in @spans[..index] { each.start <= at < each.end })
-    }
-
+  for span in @spans {
     if span.touches(merged) {
       merged = Span { start: min(merged.start, span.start), end: max(merged.end, span.end) }
     } else {

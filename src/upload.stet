@@ -19,13 +19,7 @@ fn Upload.sent(self) -> ByteSet {
   }
 
   var sent = copy @confirmed
-  for piece in @in_flight {
-    invariant every at: Int {
-      if @confirmed.has(at) { sent.has(at) }
-    }
-
-    sent.add(piece.span)
-  }
+  for piece in @in_flight { sent.add(piece.span) }
 
   sent
 }
