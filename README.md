@@ -50,7 +50,7 @@ Times are whole minutes, counted from the start of the run, and the report's `1d
 | Each frame that's put on the link leaves room in its minute for its window's whole reserve. | Finding the window that's open, and sending just one frame each way in a minute. |
 | A review changes a plan only to one with a strictly sooner estimate, and never keeps one when another has a sooner estimate. | The estimates themselves, including that they count the bytes already sent, and when reviews happen. |
 | The two sites' ledgers never hold more than one result for a chain between them, and the readers' ledger accepts the first copy that it's offered. | That every result gets there once the trouble is over. |
-| A transfer never sends a byte that it has marked as confirmed. | That receipts mark the right bytes, and that lost data is sent again. |
+| A transfer never sends a byte that it has marked as confirmed. | That receipts mark the right bytes, and that all the others do get sent. |
 | A site takes up data that it was sent only once it has recorded every byte as received. | That each step waits for its input and takes at least its running time. |
 
 Reading scenarios and writing the report are only tested. The tests include stories that were worked out by hand, calm random worlds that are compared with a plain model, and stormy ones in which an audit taps the link. Arithmetic and indexes that aren't proved safe are checked at run time.

@@ -39,5 +39,10 @@ pub fn Chain.deadline(self) -> Int { @collected + @due }
 pub fn Chain.last_stage(self) -> Stage { @steps.size }
 
 pub fn Chain.size_at(self, stage: Stage) -> ByteCount {
+  claim if stage == 0 { result == @size }
+  claim every index, step in @steps {
+    if stage == index + 1 { result == step.output }
+  }
+
   if stage == 0 { @size } else { @steps[stage - 1].output }
 }

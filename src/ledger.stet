@@ -17,7 +17,11 @@ pub type Ledger {
 
 pub fn Ledger.new(site: Site, take readers: List<Site>) -> Ledger { Ledger { site, readers } }
 
-pub fn Ledger.has(self, id: ChainId) -> Bool { @entries.any(entry => entry.chain == id) }
+pub fn Ledger.has(self, id: ChainId) -> Bool {
+  claim result == (@entries.count(entry => entry.chain == id) > 0)
+
+  @entries.any(entry => entry.chain == id)
+}
 
 // Returns whether this copy was published.
 pub fn Ledger.offer(edit self, offered: Publication) -> Bool {

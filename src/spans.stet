@@ -3,7 +3,11 @@
 // It includes `start`, and stops short of `end`.
 pub data Span { start: Int, end: Int } where 0 <= start < end
 
-pub fn Span.size(self) -> Int { @end - @start }
+pub fn Span.size(self) -> Int {
+  claim @start + result == @end
+
+  @end - @start
+}
 
 pub fn Span.has(self, at: Int) -> Bool { @start <= at < @end }
 
