@@ -15,10 +15,15 @@ pub data Usage { pass: Pass, north: Traffic = Traffic {}, south: Traffic = Traff
 
 pub data Delivery { to: Site, due: Int, frame: Frame }
 
+// What has been sent one way in the latest minute that had a frame.
+data Tally { minute: Minutes = 0, bytes: Int = 0 }
+
 pub type Network {
   trouble: Trouble,
   rng: random.Rng,
   in_flight: List<Delivery> = [],
+  north: Tally = Tally {},
+  south: Tally = Tally {},
   pub readonly usage: List<Usage> = [],
 }
 
@@ -35,7 +40,7 @@ pub fn Network.send(edit self, to: Site, frame: Frame, pass: Pass) {
     <= 60 * pass.window.rate
 
   is_lost = @trouble.is_link_down(frame.sent_at) or @happens(@trouble.noise.lost)
-  @meter(to, pass, frame.size(), is_lost)
+  @meter(to, pass, frame, is_lost)
   if is_lost { return }
 
   copies = if @happens(@trouble.noise.repeated) { 2 } else { 1 }
@@ -53,11 +58,16 @@ pub fn Network.deliver(edit self, now: Minutes) -> List<Delivery> {
 
 fn Network.happens(edit self, chance: Percent) -> Bool { @rng.below(100) < chance }
 
-fn Network.meter(edit self, to: Site, pass: Pass, bytes: Int, is_lost: Bool) {
+fn Network.meter(edit self, to: Site, pass: Pass, frame: Frame, is_lost: Bool) {
+  bytes = frame.size()
+  edit tally = if to == :mainland { @north } else { @south }
+  if tally.minute != frame.sent_at { tally = Tally { minute: frame.sent_at } }
+  tally.bytes += bytes
+
   if @usage.last()?.pass != pass { @usage.push(Usage { pass }) }
   edit latest = @usage[@usage.size - 1]
   edit traffic = if to == :mainland { latest.north } else { latest.south }
   traffic.sent += bytes
   if is_lost { traffic.lost += bytes }
-  traffic.busiest_minute = max(traffic.busiest_minute, bytes)
+  traffic.busiest_minute = max(traffic.busiest_minute, tally.bytes)
 }

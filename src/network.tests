@@ -30,6 +30,14 @@ test "a frame that's sent in an outage is lost, and is still metered" {
     == [Usage { pass: a_pass, south: Traffic { sent: 7500, lost: 3000, busiest_minute: 1500 } }]
 }
 
+test "the busiest minute adds up that minute's frames, in one direction" {
+  var link = Network(Trouble {}, 1)
+  for minute in [0, 1, 1, 2] { link.send(:base, frame_at(minute), a_pass) }
+  link.send(:mainland, frame_at(2), a_pass)
+  expect link.usage[0].south.busiest_minute == 3000
+  expect link.usage[0].north.busiest_minute == 1500
+}
+
 test "noise can make a frame late and repeat it" {
   var link = Network(Trouble { noise: Noise { late: 100, repeated: 100 } }, 1)
   link.send(:base, frame_at(0), a_pass)
