@@ -1,11 +1,21 @@
 // Checks the rules from outside the nodes, by tapping the link and reading their logs.
 import ./chain { Site }
 import ./frame { Chunk }
-import ./network { Delivery, Network, Usage }
+import ./model
+import ./network { Delivery, Usage }
 import ./node { LoggedDecision, Node }
 import ./scenario { Setup }
 import ./spans { Span }
+import ./timetable { Pass }
 import ./units { Minutes, horizon }
+
+// All that happened on the link in one minute.
+pub data Tap {
+  minute: Minutes,
+  sent: List<Delivery>,     // every frame, once, even if it was then lost
+  carried: List<Delivery>,  // the copies of those that are on their way
+  arrived: List<Delivery>,  // as the minute ended
+}
 
 // One stage of one chain, at one site.
 data Item { site: Site, chain: Int, stage: Int }
@@ -15,21 +25,39 @@ pub type Audit {
   setup: Setup,
   arrivals: Map<Item, List<Arrival>> = Map(),
   receipts: Map<Item, Set<Span>> = Map(),  // what the site has been told that the other one has
+  pub readonly usage: List<Usage> = [],    // what the link's own meter should say
 }
 
 pub fn Audit.new(take setup: Setup) -> Audit { Audit { setup } }
 
-// Takes a copy of the link, just after the nodes have sent this minute's frames.
-pub fn Audit.watch(edit self, take link: Network, now: Minutes) {
-  in_flight = link.deliver(horizon)
-  for delivery in in_flight {
-    if delivery.frame.sent_at != now { continue }
+pub fn Audit.watch(edit self, tap: Tap) {
+  for to in Site.all { @check_reserve(tap, to) }
+  for delivery in tap.sent {
     for chunk in delivery.frame.chunks { @check_is_needed(delivery.to.other(), chunk) }
   }
 
-  for delivery in in_flight {
-    if delivery.due == now + 1 { @record(delivery) }
-  }
+  for delivery in tap.arrived { @record(delivery) }
+}
+
+// A window is open, and has room for all of the minute's frames beside its reserve.
+fn Audit.check_reserve(edit self, tap: Tap, to: Site) {
+  bytes = tap.sent
+    .filter(each => each.to == to)
+    .sum(each => 1000 + each.frame.chunks.sum(chunk => chunk.span.end - chunk.span.start))
+  if bytes == 0 { return }
+
+  pass = model.pass_at(@setup, tap.minute) else panic("a frame was sent with no window open")
+  expect bytes + 60 * pass.window.reserved <= 60 * pass.window.rate
+  @meter(pass, to, bytes, not tap.carried.any(each => each.to == to))
+}
+
+fn Audit.meter(edit self, pass: Pass, to: Site, bytes: Int, is_lost: Bool) {
+  if not @usage.any(each => each.pass == pass) { @usage.push(Usage { pass }) }
+  edit used = @usage[@usage.size - 1]
+  edit traffic = if to == :base { used.south } else { used.north }
+  traffic.sent += bytes
+  traffic.busiest_minute = max(traffic.busiest_minute, bytes)
+  if is_lost { traffic.lost += bytes }
 }
 
 fn Audit.check_is_needed(self, sender: Site, chunk: Chunk) {
@@ -48,15 +76,6 @@ fn Audit.record(edit self, delivery: Delivery) {
       @receipts.get_or_insert(Item { site: delivery.to, chain: id, stage }, Set())
         .extend(received.spans)
     }
-  }
-}
-
-pub fn Audit.check_reserve(self, usage: [Usage]) {
-  for used in usage {
-    expect @setup.timetable.windows.first_where(each => each.opens == used.pass.opens % 1440)
-        is some(window)
-      and max(used.north.busiest_minute, used.south.busiest_minute)
-        <= (window.rate - window.reserved) * 60
   }
 }
 

@@ -1,6 +1,7 @@
 // When a lone chain's result arrives under a fixed split, with no trouble. It's worked out a minute
 // at a time, and calls none of the program's functions.
 import ./scenario { Setup }
+import ./timetable { Pass }
 
 pub fn finish(setup: Setup, split: Int) -> Int {
   chain = setup.chains[0]
@@ -23,14 +24,26 @@ pub fn finish(setup: Setup, split: Int) -> Int {
 fn after_sending(setup: Setup, start: Int, size: Int) -> Int {
   var now = start, left = size
   while left > 0 {
-    for window in setup.timetable.windows {
-      if now >= window.opens and (now - window.opens) % 1440 < window.length {
-        left -= (window.rate - window.reserved) * 60 - 1000
-      }
-    }
-
+    left -= room_at(setup, now)
     now += 1
   }
 
   now
+}
+
+pub fn pass_at(setup: Setup, minute: Int) -> Pass? {
+  for window in setup.timetable.windows {
+    open_for = (minute - window.opens) % 1440
+    if minute >= window.opens and open_for < window.length {
+      return Pass { opens: minute - open_for, closes: minute - open_for + window.length, window }
+    }
+  }
+
+  none
+}
+
+// The data that can be sent each way in this minute.
+fn room_at(setup: Setup, minute: Int) -> Int {
+  pass = pass_at(setup, minute) else return 0
+  (pass.window.rate - pass.window.reserved) * 60 - 1000
 }

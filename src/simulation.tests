@@ -1,8 +1,10 @@
 // First come stories with one chain, whose times were worked out by hand, and then random worlds.
 import random
-import ./audit { Audit }
+import ./audit { Audit, Tap }
 import ./model
 import ./parser
+import ./scenario { Trouble }
+import ./units { horizon }
 import ./worlds
 
 // The window is open from minute 60 to 120, and carries 59 kB of data a minute.
@@ -134,6 +136,29 @@ test "in calm weather, chains that start together finish just when was first est
   }
 }
 
+fn frames_on(take link: Network) -> List<network.Delivery> { link.deliver(horizon) }
+
+// The link forgets the frames that it loses, so this runs the minute over one that loses none.
+fn frames_about_to_be_sent(take twin: Simulation) -> List<network.Delivery> {
+  twin.link = Network(Trouble {}, 0)
+  twin.run_nodes()
+  frames_on(twin.link)
+}
+
+fn Simulation.tapped_tick(edit self) -> Tap {
+  minute = @now
+  sent = frames_about_to_be_sent(self)
+  @run_nodes()
+  in_flight = frames_on(@link)
+  @end_minute()
+  Tap {
+    minute,
+    sent,
+    carried: in_flight.filter(each => each.frame.sent_at == minute),
+    arrived: in_flight.filter(each => each.due == @now),
+  }
+}
+
 test "every rule holds through outages, slowdowns and noise" (seed: Int) {
   set_time_limit(120s)
   var rng = random.new(seed)
@@ -144,13 +169,11 @@ test "every rule holds through outages, slowdowns and noise" (seed: Int) {
   // It goes on for a day after the last result, to give second copies time to turn up.
   var minutes_left = 1440
   while minutes_left > 0 and running.now < running.scenario.time_limit {
-    running.run_nodes()
-    audit.watch(running.link, running.now)
-    running.end_minute()
+    audit.watch(running.tapped_tick())
     if running.is_finished() { minutes_left -= 1 }
   }
 
-  audit.check_reserve(running.link.usage)
+  expect running.link.usage == audit.usage
   audit.check_plans(running.base.decisions)
   for site in Site.all { audit.check_inputs(running.node_at(site)) }
   expect running.all_published().map(entry => entry.chain).sorted() == [0, 1, 2, 3, 4]

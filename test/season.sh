@@ -24,6 +24,11 @@ expect_ending ' 0 unfinished'
 grep -q 'the other was discarded' out
 "$PROGRAM" year | cmp - out
 
+# All year, our peak leaves each window's reserve free. The columns are the rate, reserve and peak.
+awk 'function bytes(at) { return $at * ($(at + 1) == "MB/s" ? 1e6 : $(at + 1) == "kB/s" ? 1e3 : 1) }
+  $5 ~ /B\/s$/ { windows++; if (bytes(6) + bytes(8) > bytes(4)) { print "over: " $0; over = 1 } }
+  END { exit over || windows < 2 * 364 }' out
+
 cat > largest <<'END'
 run for=3650d
 machines base=9223372036854775807 mainland=9223372036854775807
