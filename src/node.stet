@@ -41,6 +41,12 @@ pub type Node {
   pub readonly decisions: List<LoggedDecision> = [],
   pub readonly finished_steps: Map<ChainId, List<FinishedStep>> = Map(),
 }
+  // A node keeps one ledger for life, and never takes back what it has published.
+  claim @ledger.site == @site
+  claim every method {
+    @site == old @site and @ledger.readers == old @ledger.readers
+  }
+  claim every method { @ledger.entries.starts_with(old @ledger.entries) }
 
 pub fn Node.new(site: Site, setup: Setup) -> Node {
   Node { site, setup, ledger: Ledger(site, setup.chains.map(each => each.readers)) }

@@ -143,7 +143,7 @@ fn verdict(reached: Minutes?, deadline: Int) -> Text {
 
 fn summary(run: Simulation) -> Text {
   chains = run.scenario.setup.chains
-  published = run.base.ledger.entries + run.mainland.ledger.entries
+  published = run.all_published()
   on_time = published.count(entry => entry.at <= chains[entry.chain].deadline())
   "The run ended at {show_time(run.now)}: {on_time} on time, {published.size - on_time} late, "
     + "{chains.size - published.size} unfinished.\n"

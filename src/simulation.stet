@@ -13,6 +13,10 @@ pub type Simulation {
   pub readonly mainland: Node,
   pub readonly link: Network,
 }
+  // The two ledgers are at different sites, and both know where each chain's readers are.
+  claim @base.site == :base and @mainland.site == :mainland
+  claim @base.ledger.readers == @scenario.setup.chains.map(each => each.readers)
+  claim @mainland.ledger.readers == @base.ledger.readers
 
 // Runs until every result is published, or the time is up.
 pub fn run(take given: Scenario, seed: Int) -> Simulation {
@@ -37,7 +41,21 @@ pub fn Simulation.node_at(self, site: Site) -> read Node {
   if site == :base { @base } else { @mainland }
 }
 
+pub fn Simulation.all_published(self) -> List<Publication> {
+  // In any run, the two sites have published at most one result for a chain between them.
+  claim every id: ChainId { result.count(entry => entry.chain == id) <= 1 } by {
+    ledger.one_result_in_all(@base.ledger, @mainland.ledger, id)
+  }
+
+  @base.ledger.entries + @mainland.ledger.entries
+}
+
 pub fn Simulation.publication(self, id: ChainId) -> Publication? {
+  // Looking only at the readers' site misses nothing.
+  claim every entry in @base.ledger.entries + @mainland.ledger.entries {
+    (entry.chain == id) == (result == entry)
+  }
+
   readers = @scenario.setup.chains[id].readers
   @node_at(readers).ledger.entries.first_where(entry => entry.chain == id)
 }

@@ -17,10 +17,6 @@ fn Simulation.choices(self) -> List<(Int, node.Reason, Int)> {
   @base.decisions.map(logged => (Int(logged.at), logged.reason, Int(logged.decision.chosen.split)))
 }
 
-fn Simulation.all_published(self) -> List<Publication> {
-  @base.ledger.entries + @mainland.ledger.entries
-}
-
 fn Simulation.go_on_for(edit self, minutes: Int) {
   for _ in 0..minutes { @tick() }
 }
