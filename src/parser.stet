@@ -23,8 +23,11 @@ type Parser {
   seen: Set<Keyword> = Set(),
   chain_lines: Map<Text, Int> = Map(),  // where each chain was named
 }
+  claim @scenario.setup.timetable.has_one_window_at_a_time()
 
 pub fn parse(text: Str) -> Scenario {
+  claim if succeeds { result.setup.timetable.has_one_window_at_a_time() }
+
   var parser = Parser {}
   for index, line in text.lines() {
     words = line.cut('#').0.words().list()

@@ -23,7 +23,19 @@ pub fn Window.spare(self) -> Int { (@rate - @reserved) * 60 }
 // The data that fits in one minute's frame.
 pub fn Window.payload(self) -> Int { max(@spare() - header_bytes, 0) }
 
+pub spec fn Window.is_open_at(self, minute: Int) -> Bool {
+  minute >= @opens and (minute - @opens) % minutes_per_day < @length
+}
+
+pub spec fn Timetable.has_one_window_at_a_time(self) -> Bool {
+  every minute: Minutes { @windows.count(window => window.is_open_at(minute)) <= 1 }
+}
+
 pub fn Window.overlaps(self, other: Window) -> Bool {
+  claim every minute: Minutes {
+    if @is_open_at(minute) and other.is_open_at(minute) { result }
+  }
+
   (other.opens - @opens).floor_mod(minutes_per_day) < @length
     or (@opens - other.opens).floor_mod(minutes_per_day) < other.length
 }
@@ -34,6 +46,11 @@ fn Window.minutes_before(self, minute: Minutes) -> Int {
 }
 
 pub fn Timetable.pass_at(self, minute: Minutes) -> Pass? {
+  claim if result is some(pass) { @windows.has(pass.window) and pass.window.is_open_at(minute) }
+  claim if result is none {
+    every window in @windows { not window.is_open_at(minute) }
+  }
+
   for window in @windows {
     if minute < window.opens { continue }
     opens = minute - (minute - window.opens) % minutes_per_day
