@@ -18,13 +18,31 @@ pub data Delivery { to: Site, due: Int, frame: Frame }
 // What has been sent one way in the latest minute that had a frame.
 data Tally { minute: Minutes = 0, bytes: Int = 0 }
 
+spec data Transmission { to: Site, minute: Int, bytes: Int }
+
 pub type Network {
   trouble: Trouble,
   rng: random.Rng,
   in_flight: List<Delivery> = [],
   north: Tally = Tally {},
   south: Tally = Tally {},
+  history: ProofOnly<List<Transmission>> = proof_only([]),
   pub readonly usage: List<Usage> = [],
+}
+  // No frame gets onto the link without being counted.
+  claim every delivery in @in_flight { @history.has(transmission(delivery.to, delivery.frame)) }
+
+pub spec fn bytes_in(frame: Frame) -> Int {
+  header_bytes + frame.chunks.sum(chunk => chunk.span.size())
+}
+
+spec fn transmission(to: Site, frame: Frame) -> Transmission {
+  Transmission { to, minute: frame.sent_at, bytes: bytes_in(frame) }
+}
+
+// All that was sent one way in a minute, including any frames that were lost.
+pub spec fn Network.load(self, to: Site, minute: Int) -> Int {
+  @history.sum(sent => if sent.to == to and sent.minute == minute { sent.bytes } else { 0 })
 }
 
 pub fn Network.new(take trouble: Trouble, seed: Int) -> Network {
@@ -39,6 +57,12 @@ pub fn Network.send(edit self, to: Site, frame: Frame, pass: Pass) {
       + 60 * pass.window.reserved
     <= 60 * pass.window.rate
 
+  claim every site: Site, minute: Int {
+    added = if site == to and minute == frame.sent_at { bytes_in(frame) } else { 0 }
+    @load(site, minute) == (old self).load(site, minute) + added
+  }
+
+  @history = proof_only(@history + [transmission(to, frame)])
   is_lost = @trouble.is_link_down(frame.sent_at) or @happens(@trouble.noise.lost)
   @meter(to, pass, frame, is_lost)
   if is_lost { return }

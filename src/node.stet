@@ -111,6 +111,8 @@ pub fn Node.begin_minute(edit self, now: Minutes, speed: Percent) {
 
 // Returns none if the reserve leaves no room even for a header.
 pub fn Node.transmit(edit self, now: Minutes, window: Window) -> Frame? {
+  claim (result is none) == (window.spare() < header_bytes)
+  claim if result is some(sent) { sent.sent_at == now }
   claim if result is some(sent) {
     header_bytes + sent.chunks.sum(chunk => chunk.span.size()) <= window.spare()
   }

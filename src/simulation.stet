@@ -18,8 +18,26 @@ pub type Simulation {
   claim @base.ledger.readers == @scenario.setup.chains.map(each => each.readers)
   claim @mainland.ledger.readers == @base.ledger.readers
 
+  // In every minute, all that's sent each way fits in an open window beside its reserve.
+  claim every to: Site, minute: Int {
+    @scenario.setup.timetable.has_room(minute, @link.load(to, minute))
+  }
+
+  // A frame is counted in the minute that it's sent in, and in no earlier or later one.
+  claim every to: Site, minute: Int {
+    if minute >= @now { @link.load(to, minute) == 0 }
+  }
+
+  claim every method {
+    every to: Site, minute: Int {
+      if minute != old @now { @link.load(to, minute) == (old @link).load(to, minute) }
+    }
+  }
+
 // Runs until every result is published, or the time is up.
 pub fn run(take given: Scenario, seed: Int) -> Simulation {
+  claim result.scenario == old given
+
   var simulation = Simulation(given, seed)
   while simulation.now < simulation.scenario.time_limit and not simulation.is_finished() {
     simulation.tick()
@@ -66,9 +84,10 @@ fn Simulation.is_finished(self) -> Bool {
 
 fn Simulation.tick(edit self) {
   @run_nodes()
-  @end_minute()
+  @deliver_frames()
 }
 
+// This also moves the clock on, so that no minute can be run twice.
 fn Simulation.run_nodes(edit self) {
   for id, each in @scenario.setup.chains {
     if each.collected == @now { @base.collect(id) }
@@ -84,10 +103,11 @@ fn Simulation.run_nodes(edit self) {
 
     running.work(@now + 1)
   }
+
+  @now += 1
 }
 
-fn Simulation.end_minute(edit self) {
-  @now += 1
+fn Simulation.deliver_frames(edit self) {
   for delivery in @link.deliver(@now) {
     edit receiver = if delivery.to == :base { @base } else { @mainland }
     receiver.receive(@now, delivery.frame)

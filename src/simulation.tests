@@ -146,7 +146,7 @@ fn Simulation.tapped_tick(edit self) -> Tap {
   sent = frames_about_to_be_sent(self)
   @run_nodes()
   in_flight = frames_on(@link)
-  @end_minute()
+  @deliver_frames()
   Tap {
     minute,
     sent,

@@ -31,6 +31,13 @@ pub spec fn Timetable.has_one_window_at_a_time(self) -> Bool {
   every minute: Minutes { @windows.count(window => window.is_open_at(minute)) <= 1 }
 }
 
+// Whether these bytes can go one way in this minute, and leave the whole reserve free.
+pub spec fn Timetable.has_room(self, minute: Int, bytes: Int) -> Bool {
+  bytes == 0 or any window in @windows {
+    window.is_open_at(minute) and bytes + 60 * window.reserved <= 60 * window.rate
+  }
+}
+
 pub fn Window.overlaps(self, other: Window) -> Bool {
   claim every minute: Minutes {
     if @is_open_at(minute) and other.is_open_at(minute) { result }
