@@ -63,6 +63,52 @@ test "the base takes the work back when it hears that the mainland has stopped" 
   expect ended.all_published() == [Publication { chain: 0, at: 171, computed_at: :base }]
 }
 
+test "the base takes the work back when the window closes without the result" {
+  // The result is sent at minute 118. Two silent minutes are too few to lose the window.
+  ended = story("""
+    chain ice at=0m size=59kB readers=base due=1d
+    step map base=5h mainland=57m output=1kB
+    outage at=118m for=2m
+    """)
+  expect ended.choices() == [(0, :new_dataset, 0), (120, :window_closed, 1)]
+  expect ended.all_published() == [Publication { chain: 0, at: 420, computed_at: :base }]
+}
+
+test "the base takes the work back when one lost frame makes the result miss the window" {
+  // The round trip needs the window's every minute. The frame of minute 71 shows the loss.
+  ended = story("""
+    chain ice at=0m size=2950kB readers=base due=1d
+    step map base=5h mainland=9m output=1kB
+    outage at=70m for=1m
+    """)
+  expect ended.choices() == [(0, :new_dataset, 0), (72, :data_lost, 1)]
+  expect ended.all_published() == [Publication { chain: 0, at: 372, computed_at: :base }]
+}
+
+test "when another chain finishes, the base sees that a result will miss the window" {
+  // The result needs the window's last ten minutes. At minute 115, six of its pieces are left.
+  ended = story("""
+    chain ice at=0m size=59kB readers=base due=1d
+    step map base=5h mainland=49m output=590kB
+    chain wind at=0m size=1GB readers=base due=2d
+    step mean base=115m mainland=1m output=1kB
+    outage at=112m for=1m
+    """)
+  expect ended.choices() == [(0, :new_dataset, 0), (0, :new_dataset, 1), (115, :chain_finished, 1)]
+  expect ended.publication(0) == Publication { chain: 0, at: 415, computed_at: :base }
+}
+
+test "the base ships a chain when a more urgent dataset takes its machine" {
+  ended = story("""
+    chain wind at=20m size=1GB readers=base due=1h
+    step mean base=30m mainland=1m output=1kB
+    chain ice at=0m size=2950kB readers=base due=1d
+    step map base=100m mainland=5m output=1kB
+    """)
+  expect ended.choices() == [(0, :new_dataset, 1), (20, :new_dataset, 1), (20, :new_dataset, 0)]
+  expect ended.publication(1) == Publication { chain: 1, at: 116, computed_at: :mainland }
+}
+
 test "a plan that changes back still has the bytes that it sent" {
   // It needs 30 minutes of the link. 20 come before the outage, and 10 from minute 91.
   ended = story("""
