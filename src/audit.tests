@@ -123,5 +123,5 @@ fn Audit.held(self, holder: Node, id: Size, stage: Int, minute: Int) -> Bool {
     }
   }
 
-  reached == if stage == 0 { described.size } else { described.steps[stage - 1].output }
+  reached == model.size_at(described, stage)
 }

@@ -1,8 +1,10 @@
-// When a lone chain's result arrives under a fixed split, with no trouble. It's worked out a minute
-// at a time, and calls none of the program's functions.
-import ./scenario { Setup }
+// Plain answers about a scenario, for the tests. They call none of the program's functions.
+import ./chain { Chain, Site }
+import ./scenario { Setup, Trouble }
+import ./spans { Span }
 import ./timetable { Pass }
 
+// When a lone chain's result arrives under a fixed split, with no trouble.
 pub fn finish(setup: Setup, split: Int) -> Int {
   chain = setup.chains[0]
   var now: Int = chain.collected, size: Int = chain.size
@@ -43,7 +45,30 @@ pub fn pass_at(setup: Setup, minute: Int) -> Pass? {
 }
 
 // The data that can be sent each way in this minute.
-fn room_at(setup: Setup, minute: Int) -> Int {
+pub fn room_at(setup: Setup, minute: Int) -> Int {
   pass = pass_at(setup, minute) else return 0
   (pass.window.rate - pass.window.reserved) * 60 - 1000
+}
+
+pub fn speed_at(trouble: Trouble, site: Site, minute: Int) -> Int {
+  trouble.slowdowns
+      .filter(each => each.site == site and 0 <= minute - each.period.start < each.period.length)
+      .map(each => each.speed)
+      .min()
+    else 100
+}
+
+pub fn size_at(subject: Chain, stage: Int) -> Int {
+  subject.steps[..stage].last()?.output else subject.size
+}
+
+// How many different bytes are in spans that may overlap.
+pub fn covered(pieces: [Span]) -> Int {
+  var count = 0, reached = 0
+  for span in pieces.sorted_by(each => each.start) {
+    count += max(span.end - max(span.start, reached), 0)
+    reached = max(reached, span.end)
+  }
+
+  count
 }

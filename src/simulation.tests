@@ -4,6 +4,7 @@ import ./audit { Audit, Tap }
 import ./model
 import ./parser
 import ./scenario { Trouble }
+import ./shadow { Shadow }
 import ./units { horizon }
 import ./worlds
 
@@ -219,4 +220,16 @@ test "every rule holds through outages, slowdowns and noise" (seed: Int) {
   audit.check_plans(running.base.decisions)
   for site in Site.all { audit.check_inputs(running.node_at(site)) }
   expect running.all_published().map(entry => entry.chain).sorted() == [0, 1, 2, 3, 4]
+}
+
+test "in a storm, the base reviews, estimates and sends just as a plain version does" (seed: Int) {
+  set_time_limit(120s)
+  var rng = random.new(seed)
+  setup = worlds.setup(edit rng, 5)
+  world = Scenario { setup, trouble: worlds.trouble(edit rng, setup) }
+  var running = Simulation(world, seed), plain = Shadow(world)
+  while running.now < world.time_limit and not running.is_finished() {
+    plain.follow(running.tapped_tick())
+    expect running.base.decisions == plain.decisions
+  }
 }
