@@ -233,3 +233,22 @@ test "in a storm, the base reviews, estimates and sends just as a plain version 
     expect running.base.decisions == plain.decisions
   }
 }
+
+// The plain version shares the planner's rules, so this judges those rules by what really happens.
+test "a plan that's changed after the last surprise finishes just when it was estimated to" {
+  var changes = 0
+  for seed in 0..1000 {
+    var rng = random.new(seed)
+    setup = worlds.setup(edit rng, 1)
+    (trouble, known_at) = worlds.setbacks(edit rng, setup)
+    ended = run(Scenario { setup, trouble }, seed)
+    for logged in ended.base.decisions {
+      if logged.at < known_at { continue }
+      expect ended.publication(0) is some(published)
+        and published.at == logged.decision.chosen.finish
+      changes += 1
+    }
+  }
+
+  expect changes >= 50
+}

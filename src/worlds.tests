@@ -3,6 +3,7 @@ import random { Rng }
 import ./chain { Chain, Site, Step }
 import ./scenario { Noise, Period, Setup, Slowdown, Trouble }
 import ./timetable { Timetable, Window }
+import ./units { horizon }
 
 pub fn setup(edit rng: Rng, chain_count: Size) -> Setup {
   var chains = List.filled_by(chain_count, id => random_chain(edit rng, id))
@@ -73,4 +74,16 @@ fn random_period(edit rng: Rng, given: Setup) -> Period {
   window = given.timetable.windows[rng.below(given.timetable.windows.size)]
   start = rng.below(3) * 1440 + window.opens + rng.below(window.length)
   Period { start, length: rng.between(1, [10, 100, 1500][rng.below(3)]) }
+}
+
+// After the first dataset is collected, the base slows down for good, and one whole window is lost.
+// It also returns the minute by which the base has noticed both.
+pub fn setbacks(edit rng: Rng, given: Setup) -> (Trouble, Int) {
+  collected = given.chains[0].collected
+  slow = Period { start: collected + rng.between(1, 600), length: horizon }
+  slowdown = Slowdown { site: :base, period: slow, speed: rng.between(10, 99) }
+  window = given.timetable.windows[0]
+  day = if window.opens < collected { 1 } else { 0 }
+  outage = Period { start: day * 1440 + window.opens, length: window.length }
+  (Trouble { outages: [outage], slowdowns: [slowdown] }, max(slow.start, outage.start + 5))
 }
