@@ -1,6 +1,7 @@
 // First come stories with one chain, whose times were worked out by hand, and then random worlds.
 import random
 import ./audit { Audit, Tap }
+import ./mainland_shadow { MainlandShadow }
 import ./model
 import ./parser
 import ./scenario { Trouble }
@@ -204,10 +205,8 @@ fn Simulation.tapped_tick(edit self) -> Tap {
 
 test "every rule holds through outages, slowdowns and noise" (seed: Int) {
   set_time_limit(120s)
-  var rng = random.new(seed)
-  setup = worlds.setup(edit rng, 5)
-  var running = Simulation(Scenario { setup, trouble: worlds.trouble(edit rng, setup) }, seed)
-  var audit = Audit(setup)
+  world = worlds.stormy(seed)
+  var running = Simulation(world, seed), audit = Audit(world.setup)
 
   // It goes on for a day after the last result, to give second copies time to turn up.
   var minutes_left = 1440
@@ -224,9 +223,7 @@ test "every rule holds through outages, slowdowns and noise" (seed: Int) {
 
 test "in a storm, the base reviews, estimates and sends just as a plain version does" (seed: Int) {
   set_time_limit(120s)
-  var rng = random.new(seed)
-  setup = worlds.setup(edit rng, 5)
-  world = Scenario { setup, trouble: worlds.trouble(edit rng, setup) }
+  world = worlds.stormy(seed)
   var running = Simulation(world, seed), plain = Shadow(world)
   while running.now < world.time_limit and not running.is_finished() {
     plain.follow(running.tapped_tick())
@@ -234,7 +231,19 @@ test "in a storm, the base reviews, estimates and sends just as a plain version 
   }
 }
 
-// The plain version shares the planner's rules, so this judges those rules by what really happens.
+test "in a storm, the mainland computes and reports just as a plain version does" (seed: Int) {
+  set_time_limit(120s)
+  world = worlds.stormy(seed)
+  var running = Simulation(world, seed), plain = MainlandShadow(world)
+  while running.now < world.time_limit and not running.is_finished() {
+    plain.follow(running.tapped_tick())
+  }
+
+  expect running.mainland.finished_steps == plain.finished_steps
+  expect running.mainland.ledger.entries == plain.published
+}
+
+// The plain base shares the planner's rules, so this judges those rules by what really happens.
 test "a plan that's changed after the last surprise finishes just when it was estimated to" {
   var changes = 0
   for seed in 0..1000 {

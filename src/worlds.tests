@@ -1,9 +1,15 @@
 // Random scenarios, scaled so that computing and shipping are both often worth choosing.
 import random { Rng }
 import ./chain { Chain, Site, Step }
-import ./scenario { Noise, Period, Setup, Slowdown, Trouble }
+import ./scenario { Noise, Period, Scenario, Setup, Slowdown, Trouble }
 import ./timetable { Timetable, Window }
 import ./units { horizon }
+
+pub fn stormy(seed: Int) -> Scenario {
+  var rng = random.new(seed)
+  given = setup(edit rng, 5)
+  Scenario { setup: given, trouble: trouble(edit rng, given) }
+}
 
 pub fn setup(edit rng: Rng, chain_count: Size) -> Setup {
   var chains = List.filled_by(chain_count, id => random_chain(edit rng, id))
@@ -58,7 +64,7 @@ fn random_chain(edit rng: Rng, id: Int) -> Chain {
 }
 
 // Outages and slowdowns begin in the first three days' windows. The noise never stops.
-pub fn trouble(edit rng: Rng, given: Setup) -> Trouble {
+fn trouble(edit rng: Rng, given: Setup) -> Trouble {
   outages = List.filled_by(rng.below(8), _ => random_period(edit rng, given))
   slowdowns = List.filled_by(rng.below(4), _ => Slowdown {
     site: random_site(edit rng),
