@@ -61,12 +61,22 @@ pub fn Job.next_piece(edit self, room: Int, now: Minutes) -> Span? {
   @uploads.get_or_insert(goal, Upload(@chain.size_at(goal))).next_piece(room, now)
 }
 
+pub spec fn Job.has_received(self, stage: Stage, at: Int) -> Bool {
+  @received.get(stage) is some(received) and received.has(at)
+}
+
 // A stage that arrives whole replaces any work on the steps that lead up to it.
 pub fn Job.receive(edit self, stage: Stage, span: Span) {
   // A site goes on from a stage that it was sent only once it has every byte.
   claim if @progress != old @progress {
     @progress == Progress { stage }
       and every at in 0..@chain.size_at(stage) { @received[stage].has(at) }
+  }
+
+  // It records the bytes that arrived, and no others.
+  claim every other: Stage, at: Int {
+    @has_received(other, at)
+      == ((old self).has_received(other, at) or (other == stage and span.start <= at < span.end))
   }
 
   edit received = @received.get_or_insert(stage, ByteSet())

@@ -9,14 +9,22 @@ pub type Upload {
   pub readonly confirmed: ByteSet = ByteSet(),
   in_flight: List<Piece> = [],
 }
+  // Nothing that happens to a transfer makes it forget what has arrived.
+  claim every method {
+    every at: Int {
+      if (old @confirmed).has(at) { @confirmed.has(at) }
+    }
+  }
 
 pub fn Upload.new(size: ByteCount) -> Upload { Upload { size } }
 
 // A piece counts as sent until it's written off.
+pub spec fn Upload.is_sent(self, at: Int) -> Bool {
+  @confirmed.has(at) or any piece in @in_flight { piece.span.start <= at < piece.span.end }
+}
+
 fn Upload.sent(self) -> ByteSet {
-  claim every at: Int {
-    if @confirmed.has(at) { result.has(at) }
-  }
+  claim every at: Int { result.has(at) == @is_sent(at) }
 
   var sent = copy @confirmed
   for piece in @in_flight { sent.add(piece.span) }
@@ -41,6 +49,16 @@ pub fn Upload.next_piece(edit self, room: Int, now: Minutes) -> Span? {
     every at in span.start..span.end { not @confirmed.has(at) }
   }
 
+  // It doesn't stop while a byte is unsent, and just what it picks now counts as sent too.
+  claim if result is none {
+    every at in 0..@size { (old self).is_sent(at) }
+  }
+
+  claim every at: Int {
+    @is_sent(at)
+      == ((old self).is_sent(at) or (result is some(span) and span.start <= at < span.end))
+  }
+
   gap = try @sent().first_gap(@size)
   span = Span { start: gap.start, end: gap.start + min(gap.size(), room) }
   @in_flight.push(Piece { span, sent_at: now })
@@ -48,6 +66,10 @@ pub fn Upload.next_piece(edit self, room: Int, now: Minutes) -> Span? {
 }
 
 pub fn Upload.confirm(edit self, received: ByteSet) {
+  claim every at: Int {
+    @confirmed.has(at) == ((old @confirmed).has(at) or received.has(at))
+  }
+
   for span in received.spans { @confirmed.add(span) }
 }
 
