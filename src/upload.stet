@@ -9,6 +9,8 @@ pub type Upload {
   pub readonly confirmed: ByteSet = ByteSet(),
   in_flight: List<Piece> = [],
 }
+  claim every piece in @in_flight { piece.span.end <= @size }
+
   // Nothing that happens to a transfer makes it forget what has arrived.
   claim every method {
     every at: Int {
@@ -25,6 +27,7 @@ pub spec fn Upload.is_sent(self, at: Int) -> Bool {
 
 fn Upload.sent(self) -> ByteSet {
   claim every at: Int { result.has(at) == @is_sent(at) }
+  claim if @confirmed.is_within(@size) { result.is_within(@size) }
 
   var sent = copy @confirmed
   for piece in @in_flight { sent.add(piece.span) }
@@ -32,7 +35,14 @@ fn Upload.sent(self) -> ByteSet {
   sent
 }
 
-pub fn Upload.unsent_bytes(self) -> Int { @size - @sent().count() }
+pub fn Upload.unsent_bytes(self) -> Int {
+  // Unless a receipt names bytes past the end, this counts just those that are still to be sent.
+  claim if @confirmed.is_within(@size) {
+    result == @size - range_list(0, @size).count(at => @is_sent(at))
+  }
+
+  @size - @sent().count()
+}
 
 pub fn Upload.is_confirmed(self) -> Bool { @confirmed.first_gap(@size) is none }
 
