@@ -28,21 +28,34 @@ fn decide(edit job: Job, forecast: Forecast, now: Minutes) -> Decision? {
     job.plan?.split == decision.chosen.split and (old job.plan)?.split == decision.dropped?.split
   }
 
+  // Both figures are estimated afresh, from the same state.
   claim if result is some(decision) and decision.dropped is some(dropped) {
     is_sooner(decision.chosen.finish, dropped.finish)
+      and decision.chosen.finish == estimate(old job, decision.chosen.split, forecast, now).finish
+      and dropped.finish == estimate(old job, dropped.split, forecast, now).finish
   }
 
-  estimates = List.filled_by(job.chain.last_stage() + 1, split => {
-    route = route_for(job, split, now)
-    Estimate { finish: forecast.finish_of(route), link_bytes: route.link_bytes() }
-  })
+  // No split is overlooked.
+  claim every split in 0..=job.chain.steps.size {
+    not is_sooner(
+      estimate(old job, split, forecast, now).finish,
+      estimate(old job, job.goal(), forecast, now).finish,
+    )
+  }
 
+  estimates =
+    List.filled_by(job.chain.last_stage() + 1, split => estimate(job, split, forecast, now))
   dropped = job.plan.map(current => choice(current, estimates))
   var revised = job.plan else Plan(estimates)
   revised.revise(estimates)
   if job.plan == revised { return none }
   job.plan = revised
   Decision { chain: job.id, dropped, chosen: choice(revised, estimates) }
+}
+
+fn estimate(job: Job, split: Stage, forecast: Forecast, now: Minutes) -> Estimate {
+  route = route_for(job, split, now)
+  Estimate { finish: forecast.finish_of(route), link_bytes: route.link_bytes() }
 }
 
 fn choice(chosen: Plan, estimates: [Estimate]) -> Choice {
