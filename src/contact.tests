@@ -25,3 +25,8 @@ test "a short window is lost if all of it is silent, and the next one starts afr
   expect contact.advance(2, none) == :lost(pass)
   expect not contact.is_lost()
 }
+
+test "a late frame that arrives between windows doesn't make contact" {
+  var contact = Contact()
+  expect not contact.hear(3)
+}

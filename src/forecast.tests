@@ -46,4 +46,10 @@ test "a booking holds up only those that need the same thing" {
   expect forecast.finish_of(work) == 20
 }
 
+test "a route that will never finish still takes up the room that it uses on the way" {
+  var forecast = Forecast(a_setup, Outlook { ..calm, mainland_speed: 0 })
+  forecast.book(route([:compute(:base, [1000]), :compute(:mainland, [100])]))
+  expect forecast.finish_of(route([:compute(:base, [100])])) == 11
+}
+
 expect Forecast(a_setup, calm).finish_of(route([:ship(:mainland, 1 << 50)])) is none

@@ -1,4 +1,4 @@
-import server/scenarios { CommandResult, run_command, write_file }
+import server/scenarios { CommandResult, run_command, start_command, write_file }
 
 const storm: Str = embed "../examples/storm.txt"
 const storm_report: Str = embed "../examples/storm.out"
@@ -30,5 +30,13 @@ test "a missing file or operand exits with 2" with scenarios {
     expect run_command("x")
       == CommandResult { exit_code: 2, stderr: "ship-north: \"x\": no such file or folder\n" }
     expect run_command("").exit_code == 2
+  })
+}
+
+test "output that can't be written exits with 3" with scenarios {
+  with_scenario(storm, () => {
+    command = start_command("in", has_piped_output: true)
+    command.close_output()
+    expect command.wait_for_exit(1s) == 3
   })
 }

@@ -45,6 +45,13 @@ test "noise can make a frame late and repeat it" {
   expect link.deliver(1 + max_extra_delay).size == 2
 }
 
+test "a late frame is from 1 to 10 minutes late" {
+  var link = Network(Trouble { noise: Noise { late: 100 } }, 1)
+  for minute in 0..1000 { link.send(:base, frame_at(minute), a_pass) }
+  delays = link.deliver(2000).map(delivery => delivery.due - (delivery.frame.sent_at + 1))
+  expect delays.min() == 1 and delays.max() == 10
+}
+
 test "noise loses about its share of frames" {
   var link = Network(Trouble { noise: Noise { lost: 30 } }, 1)
   for minute in 0..1000 { link.send(:base, frame_at(minute), a_pass) }

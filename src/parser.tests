@@ -37,6 +37,10 @@ test "every kind of line is read" {
   expect found.trouble.noise == Noise { lost: 5, late: 2, repeated: 1 }
 }
 
+test "by default a run has 30 days, one machine at the base and eight on the mainland" {
+  expect parse("") == parse("run for=30d\nmachines base=1 mainland=8")
+}
+
 test "chains are put in order of deadline, and a tie keeps the file's order" {
   found = parse("""
     chain last at=5h size=1B readers=base due=1h

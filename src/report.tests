@@ -40,4 +40,23 @@ test "the copy that's used is the one that was published, whatever the last plan
   expect lines.has("ice map - 0d 01:02 mainland")
 }
 
+test "our peak is the busier direction's, rounded up, and an outage counts until the run ends" {
+  // Three frames go each way. The last one south is 31,000 bytes, which is 516.7 a second.
+  lines = lines_for("""
+    window at=0m for=1h rate=2kB/s reserved=1kB/s
+    chain ice at=0m size=1kB readers=base due=1h
+    step map base=5h mainland=1m output=30kB
+    outage at=10m for=10m
+    """)
+  expect lines.has("0d 00:00 1h 2.0 kB/s 1.0 kB/s 517 B/s 4.0 kB 33.0 kB 0 B 0m")
+}
+
+test "a result that arrives just at its deadline is counted as on time" {
+  lines = lines_for("""
+    chain wind at=0m size=1MB readers=base due=5m
+    step mean base=5m mainland=1m output=1kB
+    """)
+  expect lines.has("The run ended at 0d 00:05: 1 on time, 0 late, 0 unfinished.")
+}
+
 expect lines_for("").has("The run ended at 0d 00:00: 0 on time, 0 late, 0 unfinished.")

@@ -45,6 +45,27 @@ test "a transfer that's broken off resumes in the next window" {
   expect ended.publication(0)?.at == 1440 + 60 + 51 + 20
 }
 
+test "a result that's lost on its way south is sent again as the next window opens" {
+  ended = story("""
+    chain ice at=0m size=59kB readers=base due=1d
+    step map base=5d mainland=20m output=1kB
+    outage at=80m for=1h
+    """)
+  expect ended.all_published() == [Publication { chain: 0, at: 1440 + 61, computed_at: :mainland }]
+}
+
+test "losing a window doesn't write off what was sent in the one before" {
+  // The last piece is sent in minute 119, too late for a receipt that day.
+  var ended = story("""
+    chain ice at=0m size=3540kB readers=mainland due=1d
+    step map base=5h mainland=20m output=1kB
+    outage at=1d for=1d
+    """)
+  ended.go_on_for(2880)
+  expect ended.choices() == [(0, :new_dataset, 0)]
+  expect ended.all_published() == [Publication { chain: 0, at: 140, computed_at: :mainland }]
+}
+
 test "the base ships the raw data after all when its machine falls behind" {
   ended = story("""
     chain ice at=0m size=2950kB readers=base due=1d
