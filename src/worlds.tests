@@ -66,13 +66,20 @@ fn random_chain(edit rng: Rng, id: Int) -> Chain {
 // Outages and slowdowns begin in the first three days' windows. The noise never stops.
 fn trouble(edit rng: Rng, given: Setup) -> Trouble {
   outages = List.filled_by(rng.below(8), _ => random_period(edit rng, given))
-  slowdowns = List.filled_by(rng.below(4), _ => Slowdown {
+  var slowdowns = List.filled_by(rng.below(4), _ => Slowdown {
     site: random_site(edit rng),
     period: random_period(edit rng, given),
     speed: rng.below(2) * rng.below(100),
   })
 
   noise = Noise { lost: rng.below(50), late: rng.below(50), repeated: rng.below(50) }
+
+  // Chains seldom queue for the mainland's machines unless those are slow for days.
+  if rng.chance(0.3) {
+    period = Period { start: given.timetable.windows[0].opens, length: 3 * 1440 }
+    slowdowns.push(Slowdown { site: :mainland, period, speed: rng.between(2, 20) })
+  }
+
   Trouble { outages, slowdowns, noise }
 }
 
