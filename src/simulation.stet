@@ -62,6 +62,7 @@ pub fn Simulation.node_at(self, site: Site) -> read Node {
 pub fn Simulation.all_published(self) -> List<Publication> {
   // In any run, the two sites have published at most one result for a chain between them.
   claim every id: ChainId { result.count(entry => entry.chain == id) <= 1 } by {
+    // The claims on Simulation make its ledgers the pair that this lemma needs.
     ledger.one_result_in_all(@base.ledger, @mainland.ledger, id)
   }
 

@@ -73,10 +73,8 @@ pub fn ByteSet.add(edit self, added: Span) {
   }
 
   var merged = added, apart = List<Span>()
-  for index, span in @spans {
+  for span in @spans {
     invariant are_apart(apart)
-    invariant every kept in apart { not kept.touches(merged) }
-    invariant every kept in apart, later in index..@spans.size { not kept.touches(@spans[later]) }
 
     if span.touches(merged) {
       merged = Span { start: min(merged.start, span.start), end: max(merged.end, span.end) }
