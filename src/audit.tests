@@ -31,6 +31,9 @@ pub type Audit {
 pub fn Audit.new(take setup: Setup) -> Audit { Audit { setup } }
 
 pub fn Audit.watch(edit self, tap: Tap) {
+  expect tap.carried.all(
+    carried => tap.sent.any(sent => sent.to == carried.to and sent.frame == carried.frame)
+  )
   for to in Site.all { @check_reserve(tap, to) }
   for delivery in tap.sent {
     for chunk in delivery.frame.chunks { @check_is_needed(delivery.to.other(), chunk) }
