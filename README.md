@@ -40,17 +40,23 @@ Times are whole minutes, counted from the start of the run, and the report's `1d
 ## How the nodes work
 
 - **Talking.** While a window is open, each node sends one frame a minute, with its progress, its receipts and as much data as fits beside the reserve ([node](src/node.stet), [upload](src/upload.stet)). After five silent minutes it treats the rest of the window as lost, until it hears something ([contact](src/contact.stet)).
-- **Planning.** A plan is a split: the base runs the steps before it, and the mainland the rest. Whenever something changes, the base estimates every split from the work and bytes that are left, its own speed and what the mainland last reported ([planner](src/planner.stet), [forecast](src/forecast.stet), [plan](src/plan.stet)). The earliest deadline gets the machines and the link first.
+- **Planning.** A plan is a split: the base runs the steps before it, and the mainland the rest. At each review ([NOTES.md](NOTES.md) says when), the base estimates every split from the work and bytes that are left, its own speed and what the mainland last reported ([planner](src/planner.stet), [forecast](src/forecast.stet), [plan](src/plan.stet)). The earliest deadline gets the machines and the link first.
 - **Publishing.** Only the readers' site may publish, and it takes the first copy that it computes or receives. So the sites needn't agree on anything in an outage ([ledger](src/ledger.stet)).
 
 ## What's proved, and what's tested
 
-| Proved | Only tested |
-|-|-|
-| Each frame that's put on the link leaves room in its minute for its window's whole reserve. | Finding the window that's open, and sending just one frame each way in a minute. |
-| A review changes a plan only to one with a strictly sooner estimate, and never keeps one when another has a sooner estimate. | The estimates themselves, including that they count the bytes already sent, and when reviews happen. |
-| The two sites' ledgers never hold more than one result for a chain between them, and the readers' ledger accepts the first copy that it's offered. | That every result gets there once the trouble is over. |
-| A transfer never sends a byte that it has marked as confirmed. | That receipts mark the right bytes, and that all the others do get sent. |
-| A site takes up data that it was sent only once it has recorded every byte as received. | That each step waits for its input and takes at least its running time. |
+| Rule | Proved | Only tested |
+|-|-|-|
+| The reserve | In every minute of any run, all that's sent each way, with headers and lost frames, fits in an open window beside its whole reserve. A scenario that's accepted never has two windows open at once. | The link's figures in the report, such as "our peak". |
+| Changing a plan | When a chain is reviewed, its plan changes only to a split with a strictly sooner estimate, and no split has a sooner one than the plan that it's left with. The old plan and the new are estimated from the same state. | The estimates themselves, when reviews happen, and that nothing but a review changes a plan. |
+| Bytes already sent | A transfer's count of what's left leaves out each confirmed or awaited byte exactly once, provided that no receipt names bytes past its end. | That the estimates use that count, and when a byte stops being awaited. |
+| One result | In any run, the two sites have published at most one result for a chain between them, and only at its readers' site. A node never takes one back, and the readers' ledger accepts the first copy that it's offered. | That every result gets there once the trouble is over. |
+| Resuming | A transfer marks as confirmed just the bytes in the receipts that it's given, never forgets them, and never sends them again. Asked for a piece, it gives one as long as any byte is neither confirmed nor awaited. | That receipts are true and reach the right transfer, that a transfer outlives a change of plan, and that lost bytes are sent again. |
+| Whole inputs | Given a piece of a chain's data, a site records just those bytes, and takes the data up only once it has recorded every byte. | That each piece goes to the right chain, and that each step waits for its input and takes at least its running time. |
 
-Reading scenarios and writing the report are only tested. The tests include stories that were worked out by hand, calm random worlds that are compared with a plain model, and stormy ones in which an audit taps the link. Arithmetic and indexes that aren't proved safe are checked at run time.
+Reading scenarios and writing the report are otherwise only tested. The proofs don't show that a run ends without a panic: arithmetic and indexes that aren't proved safe are checked at run time.
+
+[The simulation's tests](src/simulation.tests) have:
+- Stories that were worked out by hand. Each reason for a review changes a plan in one of them.
+- Random worlds in which estimates have to come true to the minute: calm ones, and ones where a lone chain meets a slow base and a lost window.
+- Stormy worlds with a tap on the link. An [audit](src/audit.tests) checks the rules from outside. A [plain base](src/shadow.tests) works out when reviews are due and both figures of every change of plan, and a [plain mainland](src/mainland_shadow.tests) checks what the base is told. They share no code with the nodes, but they do follow the same rules.
