@@ -178,6 +178,17 @@ test "nothing at all is sent in a window that's wholly reserved" {
   expect ended.now == 2880 and ended.link.usage.is_empty() and ended.publication(0) is none
 }
 
+test "thousands of the largest datasets wait for the link, and none will ever finish" {
+  var lines = "run for=1m\n"
+  for id in 0..9300 {
+    lines.add("chain c{id} at=0m size=1PB readers=mainland due=1d\n")
+    lines.add("step map base=1m mainland=1m output=1PB\n")
+  }
+
+  decisions = story(lines).base.decisions
+  expect decisions.size == 9300 and decisions.all(logged => logged.decision.chosen.finish is none)
+}
+
 test "in calm weather, a lone chain is as quick as the best split in a plain model" (seed: Int) {
   var rng = random.new(seed)
   setup = worlds.setup(edit rng, 1)
