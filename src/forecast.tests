@@ -1,4 +1,6 @@
+import random
 import ./timetable { Window }
+import ./units { horizon }
 
 // The window is open from minute 100 to 110, and carries 5,000 bytes of data a minute.
 const a_setup = Setup {
@@ -53,3 +55,21 @@ test "a route that will never finish still takes up the room that it uses on the
 }
 
 expect Forecast(a_setup, calm).finish_of(route([:ship(:mainland, 1 << 50)])) is none
+
+test "in a queue of any length, a transfer ends just if the link can carry it in time" (seed: Int) {
+  var rng = random.new(seed)
+  rate = rng.between(100, [1000, 10_000_000_000][rng.below(2)])
+  window = Window { opens: 0, length: rng.between(1, 1440), rate, reserved: 0 }
+  var forecast = Forecast(Setup { timetable: Timetable { windows: [window] } }, calm)
+
+  // The queue grows until its bytes are past counting in 64 bits.
+  capacity = horizon / 1440 * window.length * (60 * rate - 1000)
+  var queued: i128 = 0
+  while queued <= Int.max_value() {
+    bytes = 1_000_000_000_000_000 - rng.below(2) * rng.below(1_000_000_000_000_000)
+    queued += bytes
+    transfer = route([:ship(:mainland, bytes)])
+    expect (forecast.finish_of(transfer) is not none) == (queued <= capacity)
+    forecast.book(transfer)
+  }
+}
