@@ -8,7 +8,7 @@ import ./chain { Site }
 import ./scenario { Setup }
 import ./spans { Span }
 import ./timetable { Timetable }
-import ./units { Minutes, Percent }
+import ./units { Minutes, Percent, horizon }
 
 pub type Leg = compute(site: Site, work_of_steps: List<Int>) | ship(to: Site, bytes: Int)
 
@@ -42,10 +42,20 @@ pub fn Forecast.new(setup: Setup, outlook: Outlook) -> Forecast {
 // Returns none if the route needs machines that have stopped, or would end after the horizon.
 pub fn Forecast.finish_of(self, route: Route) -> Minutes? { @follow(route).0 }
 
+// Nothing is booked past the horizon, so however long the queue is, its end fits in an Int.
 pub fn Forecast.book(edit self, route: Route) {
   (_, bookings) = @follow(route)
   for booking in bookings {
-    for span in booking.spans { @calendars[booking.resource].book(span) }
+    limit = if booking.resource is :link_to(_) {
+      @timetable.payload_before(horizon)
+    } else {
+      horizon
+    }
+
+    for span in booking.spans {
+      if span.start >= limit { break }
+      @calendars[booking.resource].book(Span { ..span, end: min(span.end, limit) })
+    }
   }
 }
 
