@@ -167,6 +167,38 @@ test "both sites finish a step after a lost receipt, and readers on the mainland
   expect ended.all_published() == [Publication { chain: 0, at: 90, computed_at: :mainland }]
 }
 
+test "a chain isn't shipped to a mainland that's busy with one that the base took back" {
+  // The mainland's one machine has ice until minute 985. If it were free, wind would end at 91.
+  ended = story("""
+    machines base=2 mainland=1
+    chain ice at=0m size=59kB readers=base due=7h
+    step map base=5h mainland=50m output=1kB
+    chain wind at=70m size=59kB readers=mainland due=7h
+    step mean base=30m mainland=1m output=1kB
+    slowdown site=mainland at=65m for=2d speed=5%
+    """)
+  expect ended.publication(1) == Publication { chain: 1, at: 101, computed_at: :base }
+  expect ended.choices() == [(0, :new_dataset, 0), (66, :mainland_speed, 1), (70, :new_dataset, 1)]
+}
+
+test "the mainland is busy with a published chain until the base has been able to tell it" {
+  // The base publishes ice at minute 366, and the mainland hears at 1501. Wind waits there from
+  // minute 71 until then, and takes 50 minutes.
+  ended = story("""
+    machines base=1 mainland=1
+    chain ice at=0m size=59kB readers=base due=7h
+    step map base=5h mainland=50m output=1kB
+    chain wind at=70m size=59kB readers=mainland due=2d
+    step mean base=5d mainland=1m output=1kB
+    chain snow at=400m size=59kB readers=mainland due=2d
+    step sum base=5d mainland=1m output=1kB
+    slowdown site=mainland at=65m for=2d speed=2%
+    """)
+  expect ended.all_published().map(entry => entry.at) == [366, 1551, 1601]
+  expect ended.base.decisions.last_items(3).map(logged => logged.decision.chosen.finish)
+    == [366, 1551, 1601]
+}
+
 test "nothing at all is sent in a window that's wholly reserved" {
   given = parser.parse("""
     run for=2d
