@@ -325,3 +325,16 @@ test "a plan that's changed after the last surprise finishes just when it was es
 
   expect changes >= 50
 }
+
+test "among other chains too, an estimate that's made after the last surprise comes true" {
+  set_time_limit(120s)
+  for seed in 0..1000 {
+    world = worlds.crowded(seed)
+    ended = run(world, seed)
+    for logged in ended.base.decisions {
+      if logged.at < world.setup.chains[4].collected { continue }
+      expect (seed, ended.publication(logged.decision.chain)?.at)
+        == (seed, logged.decision.chosen.finish)
+    }
+  }
+}

@@ -100,3 +100,32 @@ pub fn setbacks(edit rng: Rng, given: Setup) -> (Trouble, Int) {
   outage = Period { start: day * 1440 + window.opens, length: window.length }
   (Trouble { outages: [outage], slowdowns: [slowdown] }, max(slow.start, outage.start + 5))
 }
+
+// Several chains are under way when both sites slow down for good, and a later window may be lost.
+// The last chain is the least urgent, and is collected once the base knows all of that.
+pub fn crowded(seed: Int) -> Scenario {
+  var rng = random.new(seed)
+  var given = setup(edit rng, 5)
+  given.mainland_machines = rng.between(1, 2)
+  window = given.timetable.windows[0]
+  for edit each in given.chains { each.collected = rng.below(window.opens + 1) }
+  given.chains.sort_by(each => each.deadline())
+
+  slow = Period { start: window.opens + rng.below(window.length), length: horizon }
+  var setback = Trouble {
+    slowdowns: [
+      Slowdown { site: :mainland, period: slow, speed: rng.between(2, 20) },
+      Slowdown { site: :base, period: slow, speed: rng.between(50, 100) },
+    ],
+  }
+
+  var known_at = slow.start + 1
+  if rng.chance(0.3) {
+    setback.outages.push(Period { start: 1440 + window.opens, length: window.length })
+    known_at = 1440 + window.opens + 5
+  }
+
+  given.chains[4].collected = known_at + rng.below(2) * rng.below(1440)
+  given.chains[4].due = horizon
+  Scenario { setup: given, trouble: setback }
+}
