@@ -21,7 +21,7 @@ SPEC.md is a short brief. These are the readings that were chosen.
 - Chains with the same deadline are served in the file's order. A chain that misses its deadline carries on, and keeps its place.
 - A step uses one machine, and can be paused and resumed at no cost. Neither site runs out of storage.
 - A node always knows its own machines' speed. Estimates assume that the latest speeds last, and that later windows will open. An estimate is "never" if it needs stopped machines or ends after day 3650.
-- The mainland carries on with what it has been sent until it hears that the result is published, even if the base has changed its plan.
+- The mainland carries on with what it has been sent until it hears that the result is published, even if the base has changed its plan. Estimates for less urgent chains allow for that work.
 - A frame costs 1 kB besides its data, however much news it has. If the reserve leaves less than that in a minute, nothing is sent, and the window isn't in the report.
 - A frame arrives as the next minute begins, or 1 to 10 minutes after that if it's late. An outage loses the frames that are sent during it.
 - Data counts as sent until a later frame fails to confirm it or its window is lost. So data whose receipt was lost or late may be sent twice.

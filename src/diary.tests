@@ -22,9 +22,19 @@ pub fn Diary.new(take setup: Setup, link_from: Int) -> Diary { Diary { setup, li
 
 pub fn Diary.finish(self, agenda: Agenda) -> Minutes? { @walk(agenda).0 }
 
-pub fn Diary.book(edit self, agenda: Agenda) {
+pub fn Diary.book(edit self, agenda: Agenda, until: Int? = none) {
   (_, taken) = @walk(agenda)
-  for (slot, amount) in taken { @booked.get_or_insert(slot, 0) += amount }
+  for (slot, amount) in taken {
+    if until is some(end) and slot.minute >= end { break }
+    @booked.get_or_insert(slot, 0) += amount
+  }
+}
+
+// When a frame has first crossed the link, from this minute on.
+pub fn Diary.next_frame(self, from: Int) -> Int {
+  var minute = max(from, @link_from)
+  while model.pass_at(@setup, minute) is none { minute += 1 }
+  minute + 1
 }
 
 fn Diary.walk(self, agenda: Agenda) -> (Minutes?, List<(Slot, Int)>) {

@@ -42,16 +42,17 @@ pub fn Forecast.new(setup: Setup, outlook: Outlook) -> Forecast {
 // Returns none if the route needs machines that have stopped, or would end after the horizon.
 pub fn Forecast.finish_of(self, route: Route) -> Minutes? { @follow(route).0 }
 
-// Nothing is booked past the horizon, so however long the queue is, its end fits in an Int.
-pub fn Forecast.book(edit self, route: Route) {
+// When the other site would hear news that's ready to go at this minute.
+pub fn Forecast.heard_by(self, ready: Minutes) -> Minutes? {
+  @timetable.minute_reaching(@link_position(ready) + 1)
+}
+
+// Books what the route does before `until`. Since that's never past the horizon, the end of a queue
+// fits in an Int however long it is.
+pub fn Forecast.book(edit self, route: Route, until: Minutes = horizon) {
   (_, bookings) = @follow(route)
   for booking in bookings {
-    limit = if booking.resource is :link_to(_) {
-      @timetable.payload_before(horizon)
-    } else {
-      horizon
-    }
-
+    limit = if booking.resource is :link_to(_) { @timetable.payload_before(until) } else { until }
     for span in booking.spans {
       if span.start >= limit { break }
       @calendars[booking.resource].book(Span { ..span, end: min(span.end, limit) })
@@ -96,8 +97,12 @@ fn Forecast.ship(
   edit bookings: List<Booking>,
 ) -> Minutes? {
   if bytes == 0 { return ready }
-  from = @timetable.payload_before(max(ready, @outlook.link_from))
-  @timetable.minute_reaching(@fit(:link_to(to), from, bytes, edit bookings))
+  @timetable.minute_reaching(@fit(:link_to(to), @link_position(ready), bytes, edit bookings))
+}
+
+// The first place in a link's calendar that can be used from this minute on.
+fn Forecast.link_position(self, ready: Minutes) -> Int {
+  @timetable.payload_before(max(ready, @outlook.link_from))
 }
 
 // Finds room in a calendar, and returns where it ends.

@@ -18,6 +18,9 @@ pub data Job {
   peer: PeerProgress? = none,
   received: Map<Stage, ByteSet> = Map(),
   uploads: Map<Stage, Upload> = Map(),  // kept when the plan changes, in case it changes back
+
+  // Set if the base published its own result while the mainland may still be working on the chain.
+  published_at: Minutes? = none,
 }
 
 // The stage that this site is working toward.

@@ -5,7 +5,7 @@
 import ./chain { ChainId, Site, full_speed }
 import ./contact { Contact }
 import ./forecast { Forecast, Outlook }
-import ./frame { Chunk, Frame, Progress }
+import ./frame { Chunk, Frame, Progress, Status }
 import ./job { Job }
 import ./ledger { Ledger, Publication }
 import ./planner { Decision }
@@ -80,6 +80,7 @@ pub fn Node.receive(edit self, now: Minutes, frame: Frame) {
 fn Node.read_news(edit self, frame: Frame) {
   if frame.speed != @peer_speed() { @ask_for_review(:mainland_speed) }
   @latest = frame
+  @jobs.retain(each => each.published_at is none or frame.statuses.has(each.id))
 
   var has_lost_data = false
   for edit each in @jobs {
@@ -120,7 +121,11 @@ pub fn Node.transmit(edit self, now: Minutes, window: Window) -> Frame? {
   if window.spare() < header_bytes { return none }
   room = if @contact.is_lost() { 0 } else { window.payload() }
   chunks = fill(edit @jobs, room, now)
-  statuses = Map.of(@jobs, each => (each.id, each.status()))
+  var statuses = Map<ChainId, Status>()
+  for each in @jobs {
+    if each.published_at is none { statuses[each.id] = each.status() }
+  }
+
   Frame { sent_at: now, speed: @speed, statuses, published: @news_of_publications(), chunks }
 }
 
@@ -192,11 +197,17 @@ fn Node.open(edit self, id: ChainId) -> Int {
 }
 
 fn Node.offer(edit self, id: ChainId, now: Minutes, computed_at: Site) {
-  if @ledger.offer(Publication { chain: id, at: now, computed_at }) { @close(id) }
+  if not @ledger.offer(Publication { chain: id, at: now, computed_at }) { return }
+
+  // If the base has sent any of the chain's data, it keeps the job until the mainland drops its
+  // own.
+  edit published = @jobs[@open(id)]
+  if computed_at == @site and not published.uploads.is_empty() { published.published_at = now }
+  @close(id)
 }
 
 fn Node.close(edit self, id: ChainId) {
   if not @closed.add(id) { return }
-  @jobs.retain(each => each.id != id)
+  @jobs.retain(each => each.id != id or each.published_at is not none)
   @ask_for_review(:chain_finished)
 }

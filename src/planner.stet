@@ -4,7 +4,7 @@ import ./forecast { Forecast, Leg, Route }
 import ./frame { Progress }
 import ./job { Job }
 import ./plan { Estimate, Plan, is_sooner }
-import ./units { Minutes }
+import ./units { Minutes, horizon }
 
 pub data Choice { split: Stage, finish: Minutes? }
 
@@ -16,6 +16,10 @@ pub fn review(edit jobs: [Job], take forecast: Forecast, now: Minutes) -> List<D
   var decisions = List<Decision>()
   for edit each in jobs {
     if decide(edit each, forecast, now) is some(decision) { decisions.push(decision) }
+    if leftover_route(each) is some(leftover) {
+      forecast.book(leftover, until: leftover_ends(each, forecast, now) else horizon)
+    }
+
     forecast.book(route_for(each, each.goal(), now))
   }
 
@@ -64,26 +68,56 @@ fn choice(chosen: Plan, estimates: [Estimate]) -> Choice {
 
 // What's left to do under this split. Work that's done and bytes that are sent aren't in it.
 fn route_for(job: Job, split: Stage, now: Minutes) -> Route {
-  if job.is_handed_over(split) and job.peer is some(peer) {
+  if route_with_mainland(job, split) is some(route) { return route }
+  var legs = base_legs(job, split)
+  if job.has_to_ship(split) { legs.append(mainland_legs(job, Progress { stage: split })) }
+  Route { start: now, legs }
+}
+
+// What the mainland is doing, if it needs nothing more from the base to go on from this stage.
+fn route_with_mainland(job: Job, stage: Stage) -> Route? {
+  if job.is_handed_over(stage) and job.peer is some(peer) {
     return Route { start: peer.as_of, legs: mainland_legs(job, peer.progress) }
   }
 
-  progress = job.progress else panic("the base holds every dataset")
-  at_base = compute_leg(job, :base, progress, split)
-  if not job.has_to_ship(split) { return Route { start: now, legs: [at_base] } }
+  // A window may close before the last piece is confirmed. The mainland has probably begun.
+  upload = try job.uploads.get(stage)
+  if upload.unsent_bytes() > 0 { return none }
+  sent_at = try upload.last_sent_at()
+  Route { start: sent_at + 1, legs: mainland_legs(job, Progress { stage }) }
+}
 
-  onward = mainland_legs(job, Progress { stage: split })
-  var unsent: Int = job.chain.size_at(split)
-  if job.uploads.get(split) is some(upload) {
-    unsent = upload.unsent_bytes()
-
-    // A window may close before the last piece is confirmed. The mainland has probably begun.
-    if unsent == 0 and upload.last_sent_at() is some(sent_at) {
-      return Route { start: sent_at + 1, legs: onward }
-    }
+// What the mainland carries on with from an earlier plan. It holds up less urgent chains.
+fn leftover_route(job: Job) -> Route? {
+  for stage in reverse 0..job.goal() {
+    if route_with_mainland(job, stage) is some(route) { return route }
   }
 
-  Route { start: now, legs: [at_base, Leg.ship(:mainland, unsent)] + onward }
+  none
+}
+
+// The mainland drops that when it gets this plan's data, or hears that the result is published.
+fn leftover_ends(job: Job, forecast: Forecast, now: Minutes) -> Minutes? {
+  if route_with_mainland(job, job.goal()) is some(route) { return route.start }
+
+  // If a frame has come south since the base published, one has probably taken the news north.
+  if job.published_at is some(minute) and job.peer is some(peer) and peer.as_of >= minute {
+    return peer.as_of + 1
+  }
+
+  base_done = try forecast.finish_of(Route { start: now, legs: base_legs(job, job.goal()) })
+  if job.has_to_ship(job.goal()) { base_done } else { forecast.heard_by(base_done) }
+}
+
+fn base_legs(job: Job, split: Stage) -> List<Leg> {
+  progress = job.progress else panic("the base holds every dataset")
+  var legs: List<Leg> = [compute_leg(job, :base, progress, split)]
+  if job.has_to_ship(split) {
+    unsent = job.uploads.get(split)?.unsent_bytes() else job.chain.size_at(split)
+    legs.push(:ship(:mainland, unsent))
+  }
+
+  legs
 }
 
 fn mainland_legs(job: Job, from: Progress) -> List<Leg> {

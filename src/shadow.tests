@@ -15,7 +15,7 @@ import ./units { Minutes }
 data Piece { stage: Int, span: Span, sent_at: Int }
 data Report { progress: Progress, sent_at: Int }
 
-// What the base knows of an unfinished chain.
+// What the base knows of a chain that it or the mainland may still be working on.
 data Known {
   id: Size,
   chain: Chain,
@@ -25,6 +25,8 @@ data Known {
   awaited: List<Piece> = [],                // sent, with no word of it yet
   confirmed: Map<Int, List<Span>> = Map(),  // by stage
   result_here: List<Span> = [],
+  has_sent_data: Bool = false,
+  published_at: Int? = none,
 }
 
 pub type Shadow {
@@ -50,7 +52,7 @@ pub fn Shadow.follow(edit self, tap: Tap) {
   }
 
   if tap.sent.first_where(each => each.to == :mainland) is some(sent) { @check_sent(sent.frame) }
-  @work()
+  @work(tap.minute)
   for delivery in tap.arrived {
     if delivery.to == :base { @receive(tap.minute, delivery.frame) }
   }
@@ -110,8 +112,25 @@ fn Shadow.review(edit self, now: Minutes, reason: Reason) {
     }
 
     @chains[index].split = chosen.split
-    bookings.book(options[chosen.split])
+    plan = options[chosen.split]
+    if choices[..chosen.split].last_where(each => known.is_shipped(each.split)) is some(earlier) {
+      bookings.book(options[earlier.split], overtaken_at(known, chosen.split, plan, bookings))
+    }
+
+    bookings.book(plan)
   }
+}
+
+// When the plan makes the mainland give up what it was sent before.
+fn overtaken_at(known: Known, split: Int, plan: Agenda, bookings: Diary) -> Int? {
+  if known.is_shipped(split) { return plan.start }
+  if known.mainland is some(report) and known.published_at is some(at) and at <= report.sent_at {
+    return report.sent_at + 1
+  }
+
+  if known.stays_here(split) { return bookings.next_frame(try bookings.finish(plan)) }
+  sending = plan.tasks.find_where(task => task is :send_to(_, _)) else panic("the plan ships")
+  try bookings.finish(Agenda { start: plan.start, tasks: plan.tasks[..sending + 1] })
 }
 
 fn rank(choice: Choice) -> Int { choice.finish else Int.max_value() }
@@ -171,12 +190,13 @@ fn Shadow.check_sent(edit self, sent: Frame) {
       .filter(chunk => chunk.chain == known.id)
       .map(chunk => Piece { stage: split, span: chunk.span, sent_at: sent.sent_at })
     known.awaited.extend(pieces)
+    if share > 0 { known.has_sent_data = true }
     expect pieces.sum(piece => piece.span.end - piece.span.start) == share
     expect known.unsent(split) == unsent - share
   }
 }
 
-fn Shadow.work(edit self) {
+fn Shadow.work(edit self, minute: Int) {
   var busy = 0, finished = List<Size>()
   for edit known in @chains {
     split = known.split else panic("a new dataset is planned at once")
@@ -186,7 +206,9 @@ fn Shadow.work(edit self) {
     known.progress.work += @base_speed
     if known.progress.work >= 100 * known.chain.steps[known.progress.stage].base_time {
       known.progress = Progress { stage: known.progress.stage + 1 }
-      if known.stays_here(known.progress.stage) { finished.push(known.id) }
+      if not known.stays_here(known.progress.stage) { continue }
+      @reasons.add(:chain_finished)
+      if known.has_sent_data { known.published_at = minute + 1 } else { finished.push(known.id) }
     }
   }
 
@@ -203,7 +225,7 @@ fn Shadow.receive(edit self, minute: Int, arrived: Frame) {
 
   for chunk in arrived.chunks {
     if edit @chains.first_where(each => each.id == chunk.chain) is some(known) {
-      known.result_here.push(chunk.span)
+      if known.published_at is none { known.result_here.push(chunk.span) }
     }
   }
 
@@ -215,6 +237,7 @@ fn Shadow.receive(edit self, minute: Int, arrived: Frame) {
 fn Shadow.read_news(edit self, news: Frame) {
   @newest_frame = news.sent_at
   if replace(edit @mainland_speed, news.speed) != news.speed { @reasons.add(:mainland_speed) }
+  @chains.retain(known => known.published_at is none or news.statuses.has(known.id))
   for edit known in @chains {
     if news.statuses.get(known.id) is some(status) {
       known.mainland = status.progress.map(progress => Report { progress, sent_at: news.sent_at })
@@ -243,6 +266,8 @@ fn Known.stays_here(self, stage: Int) -> Bool {
 fn Known.is_with_mainland(self, stage: Int) -> Bool {
   not @stays_here(stage) and @mainland is some(report) and report.progress.stage >= stage
 }
+
+fn Known.is_shipped(self, stage: Int) -> Bool { @is_with_mainland(stage) or @unsent(stage) == 0 }
 
 fn Known.confirmed_at(self, stage: Int) -> List<Span> { @confirmed.get(stage) else [] }
 
