@@ -108,6 +108,16 @@ test "the base takes the work back when one lost frame makes the result miss the
   expect ended.all_published() == [Publication { chain: 0, at: 372, computed_at: :base }]
 }
 
+test "the base takes the work back as soon as a lost piece makes the result miss the window" {
+  // The result needs every minute from 70 on. The frame of minute 76 comes with a piece missing.
+  ended = story("""
+    chain ice at=0m size=59kB readers=base due=400m
+    step map base=5h mainland=9m output=2950kB
+    outage at=75m for=1m
+    """)
+  expect ended.all_published() == [Publication { chain: 0, at: 377, computed_at: :base }]
+}
+
 test "when another chain finishes, the base sees that a result will miss the window" {
   // The result needs the window's last ten minutes. At minute 115, six of its pieces are left.
   ended = story("""
