@@ -1,9 +1,11 @@
 // First come stories with one chain, whose times were worked out by hand, and then random worlds.
 import random
 import ./audit { Audit, Tap }
+import ./chain { Chain }
 import ./mainland_shadow { MainlandShadow }
 import ./model
 import ./parser
+import ./planner
 import ./scenario { Trouble }
 import ./shadow { Shadow }
 import ./units { horizon }
@@ -347,4 +349,31 @@ test "among other chains too, an estimate that's made after the last surprise co
         == (seed, logged.decision.chosen.finish)
     }
   }
+}
+
+// Collecting one more dataset, which is the least urgent, forces a review and holds nothing up.
+test "once it has heard from the mainland, the base has no plan that a review would change" {
+  set_time_limit(120s)
+  for seed in 0..1000 {
+    var world = worlds.stormy(seed)
+    world.setup.chains.push(Chain { ..world.setup.chains[4], collected: horizon })
+    var running = Simulation(world, seed), has_heard = false
+    while running.now < world.time_limit and running.all_published().size < 5 {
+      var prompted: Simulation? = if has_heard { copy running } else { none }
+      running.run_nodes()
+      if edit prompted is some(twin) {
+        twin.base.collect(5)
+        twin.run_nodes()
+        expect (seed, twin.now, twin.plan_changes().filter(each => each.chain != 5))
+          == (seed, running.now, running.plan_changes())
+      }
+
+      has_heard = frames_on(running.link).any(each => each.to == :base and each.due == running.now)
+      running.deliver_frames()
+    }
+  }
+}
+
+fn Simulation.plan_changes(self) -> List<planner.Decision> {
+  @base.decisions.map(logged => logged.decision)
 }
