@@ -15,7 +15,7 @@ SPEC.md is a short brief. These are the readings that were chosen.
 6. Once the link and the machines work again, every result reaches its readers.
 
 ## Other rules that a user would notice
-- The base reviews every plan when a dataset is collected, contact is made, a window is lost or closes, or it learns that a site's speed has changed, that data it sent was lost, or that a chain has finished. A lost piece of a result that's coming south doesn't prompt a review.
+- The base reviews every plan when a dataset is collected, contact is made, a window is lost or closes, or it learns that a site's speed has changed, that data it sent was lost, or that a chain has finished. It also reviews them at each frame that it hears while a result is coming south, and when news comes late: a frame is late, follows a missing one, or confirms data that seemed lost.
 - Any gain changes a plan, even one of a minute. A base that's weeks behind therefore revises its waiting chains often.
 - Among splits that finish together, the one with the fewest bytes left to send is chosen, and then the earliest split.
 - Chains with the same deadline are served in the file's order. A chain that misses its deadline carries on, and keeps its place.

@@ -40,6 +40,11 @@ fn Job.holds(self, stage: Stage) -> Bool { @progress is some(progress) and progr
 
 pub fn Job.has_result(self) -> Bool { @holds(@chain.last_stage()) }
 
+// Whether the other site is known to have the result, which this one has yet to get.
+pub fn Job.is_awaiting_result(self) -> Bool {
+  not @has_result() and @peer?.progress.stage == @chain.last_stage()
+}
+
 pub fn Job.wants_machine(self) -> Bool {
   @progress is not none and not @holds(@goal()) and not @is_handed_over(@goal())
 }
@@ -89,6 +94,11 @@ pub fn Job.receive(edit self, stage: Stage, span: Span) {
 }
 
 pub fn Job.status(self) -> Status { Status { progress: @progress, received: @received } }
+
+// Whether a status that was written at `as_of` confirms data that had been written off.
+pub fn Job.finds_lost_data(self, status: Status, as_of: Minutes) -> Bool {
+  status.received.any((stage, received) => not @uploads[stage].expects(received, as_of))
+}
 
 pub fn Job.hear(edit self, status: Status, as_of: Minutes) {
   if status.progress is some(progress) { @peer = PeerProgress { progress, as_of } }

@@ -23,6 +23,8 @@ pub table Reason | text: Str {
   data_lost      | "data was lost on the link"
   window_closed  | "the window closed"
   chain_finished | "another chain finished"
+  result_coming  | "a result was coming south"
+  late_news      | "news came late"
 }
 
 pub data LoggedDecision { at: Minutes, reason: Reason, decision: Decision }
@@ -72,9 +74,16 @@ pub fn Node.receive(edit self, now: Minutes, frame: Frame) {
     if @jobs[index].has_result() and not had_result { @offer(chunk.chain, now, @site.other()) }
   }
 
+  // After a gap or a delay, the mainland may not be where the estimates had it.
+  follows_gap = @latest is some(previous) and previous.sent_at < frame.sent_at - 1
+  if follows_gap or frame.sent_at < now - 1 { @ask_for_review(:late_news) }
+
   // A late frame's data is still good, but its news is stale.
   is_stale = @latest is some(latest) and latest.sent_at >= frame.sent_at
   if not is_stale { @read_news(frame) }
+
+  // A piece of a result may be lost, late or sent twice, so any frame can move its estimate.
+  if @jobs.any(each => each.is_awaiting_result()) { @ask_for_review(:result_coming) }
 }
 
 fn Node.read_news(edit self, frame: Frame) {
@@ -82,14 +91,18 @@ fn Node.read_news(edit self, frame: Frame) {
   @latest = frame
   @jobs.retain(each => each.published_at is none or frame.statuses.has(each.id))
 
-  var has_lost_data = false
+  var has_found_data = false, has_lost_data = false
   for edit each in @jobs {
-    if frame.statuses.get(each.id) is some(status) { each.hear(status, frame.sent_at) }
+    if frame.statuses.get(each.id) is some(status) {
+      if each.finds_lost_data(status, frame.sent_at) { has_found_data = true }
+      each.hear(status, frame.sent_at)
+    }
 
     // What was sent before this frame was written should have been confirmed by it.
     if each.write_off(0, frame.sent_at) { has_lost_data = true }
   }
 
+  if has_found_data { @ask_for_review(:late_news) }
   if has_lost_data { @ask_for_review(:data_lost) }
 }
 

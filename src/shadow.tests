@@ -231,7 +231,13 @@ fn Shadow.receive(edit self, minute: Int, arrived: Frame) {
 
   @forget(arrived.published)
   @forget(@chains.filter(known => known.result_missing() == 0).map(known => known.id))
+  is_in_turn = arrived.sent_at == minute and (@newest_frame < 0 or @newest_frame >= minute - 1)
+  if not is_in_turn { @reasons.add(:late_news) }
   if arrived.sent_at > @newest_frame { @read_news(arrived) }
+  for known in @chains {
+    is_ready = known.mainland?.progress.stage == known.chain.steps.size
+    if is_ready and known.published_at is none { @reasons.add(:result_coming) }
+  }
 }
 
 fn Shadow.read_news(edit self, news: Frame) {
@@ -241,7 +247,15 @@ fn Shadow.read_news(edit self, news: Frame) {
   for edit known in @chains {
     if news.statuses.get(known.id) is some(status) {
       known.mainland = status.progress.map(progress => Report { progress, sent_at: news.sent_at })
-      for stage, received in status.received { known.confirmed[stage] = received.spans }
+      for stage, received in status.received {
+        due = known.awaited.filter(piece => piece.stage == stage and piece.sent_at < news.sent_at)
+        expected = known.confirmed_at(stage) + due.map(piece => piece.span)
+        if model.covered(expected + received.spans) > model.covered(expected) {
+          @reasons.add(:late_news)
+        }
+
+        known.confirmed[stage] = received.spans
+      }
     }
 
     for piece in known.awaited {

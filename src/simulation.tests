@@ -117,17 +117,32 @@ test "the base takes the work back as soon as a lost piece makes the result miss
     step map base=5h mainland=9m output=2950kB
     outage at=75m for=1m
     """)
+  expect ended.choices() == [(0, :new_dataset, 0), (77, :result_coming, 1)]
   expect ended.all_published() == [Publication { chain: 0, at: 377, computed_at: :base }]
 }
 
+test "after a gap in the news, the base sees that the mainland has fallen behind" {
+  // The round trip needs the window's every minute. The frame of minute 72 is two minutes' work
+  // short.
+  ended = story("""
+    chain ice at=0m size=59kB readers=base due=1d
+    step map base=5h mainland=58m output=1kB
+    outage at=70m for=2m
+    slowdown site=mainland at=70m for=2m speed=0%
+    """)
+  expect ended.choices() == [(0, :new_dataset, 0), (73, :late_news, 1)]
+  expect ended.all_published() == [Publication { chain: 0, at: 373, computed_at: :base }]
+}
+
 test "when another chain finishes, the base sees that a result will miss the window" {
-  // The result needs the window's last ten minutes. At minute 115, six of its pieces are left.
+  // The result needs the window's last ten minutes. At minute 115, eight of its pieces are left,
+  // and the link has been silent since 112.
   ended = story("""
     chain ice at=0m size=59kB readers=base due=1d
     step map base=5h mainland=49m output=590kB
     chain wind at=0m size=1GB readers=base due=2d
     step mean base=115m mainland=1m output=1kB
-    outage at=112m for=1m
+    outage at=112m for=4m
     """)
   expect ended.choices() == [(0, :new_dataset, 0), (0, :new_dataset, 1), (115, :chain_finished, 1)]
   expect ended.publication(0) == Publication { chain: 0, at: 415, computed_at: :base }

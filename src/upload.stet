@@ -75,6 +75,18 @@ pub fn Upload.next_piece(edit self, room: Int, now: Minutes) -> Span? {
   span
 }
 
+// Whether each byte in a receipt was already confirmed, or is in a piece that was sent before it.
+pub fn Upload.expects(self, received: ByteSet, as_of: Minutes) -> Bool {
+  var known = copy @confirmed
+  for piece in @in_flight {
+    if piece.sent_at < as_of { known.add(piece.span) }
+  }
+
+  count = known.count()
+  for span in received.spans { known.add(span) }
+  known.count() == count
+}
+
 pub fn Upload.confirm(edit self, received: ByteSet) {
   claim every at: Int {
     @confirmed.has(at) == ((old @confirmed).has(at) or received.has(at))

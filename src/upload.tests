@@ -36,3 +36,15 @@ test "a late receipt saves a piece that was written off" {
   upload.confirm(receipt([Span { start: 0, end: 100 }]))
   expect upload.next_piece(100, 5) is none
 }
+
+test "a receipt for a piece that was written off is unexpected, even once that's been sent again" {
+  var upload = Upload(100)
+  whole = receipt([Span { start: 0, end: 100 }])
+  _ = upload.next_piece(100, 0)
+  expect upload.expects(whole, 1)
+
+  upload.write_off(0, 1)
+  expect not upload.expects(whole, 2)
+  _ = upload.next_piece(100, 2)
+  expect not upload.expects(whole, 2) and upload.expects(whole, 3)
+}
