@@ -51,6 +51,15 @@ test "our peak is the busier direction's, rounded up, and an outage counts until
   expect lines.has("0d 00:00 1h 2.0 kB/s 1.0 kB/s 517 B/s 4.0 kB 33.0 kB 0 B 0m")
 }
 
+test "a full link of 10 megabits a second isn't shown to eat into its reserve" {
+  lines = lines_for("""
+    window at=0m for=1h rate=1.25MB/s reserved=500kB/s
+    chain ice at=0m size=1GB readers=mainland due=1h
+    step map base=5h mainland=1m output=1kB
+    """)
+  expect lines.any(line => line.starts_with("0d 00:00 1h 1.25 MB/s 500.0 kB/s 750.0 kB/s "))
+}
+
 test "a result that arrives just at its deadline is counted as on time" {
   lines = lines_for("""
     chain wind at=0m size=1MB readers=base due=5m
