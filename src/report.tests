@@ -60,6 +60,25 @@ test "a full link of 10 megabits a second isn't shown to eat into its reserve" {
   expect lines.any(line => line.starts_with("0d 00:00 1h 1.25 MB/s 500.0 kB/s 750.0 kB/s "))
 }
 
+type Spare = Int where 17 <= it <= 5_000_000_000
+type Reserve = Int where 0 <= it <= 5_000_000_000
+
+test "a full window's rate, reserve and peak can be read back exactly" (
+  spare: Spare,
+  reserved: Reserve,
+) {
+  lines = lines_for("""
+    run for=1m
+    window at=0m for=1h rate={reserved + spare}B/s reserved={reserved}B/s
+    chain ice at=0m size=1PB readers=mainland due=1h
+    step map base=3650d mainland=1m output=1PB
+    """)
+  row = lines.first_where(line => line.starts_with("0d 00:00 1h ")) else panic("no window")
+  words = row.words().list()
+  expect [3, 5, 7].map(at => units.parse_rate("{words[at]}{words[at + 1]}"))
+    == [reserved + spare, reserved, spare]
+}
+
 test "a result that arrives just at its deadline is counted as on time" {
   lines = lines_for("""
     chain wind at=0m size=1MB readers=base due=5m
