@@ -4,7 +4,7 @@ import ./chain { Chain, ChainId, Site }
 import ./planner { Choice }
 import ./simulation { Simulation }
 import ./timetable { Pass }
-import ./units { Minutes, show_bytes, show_length, show_time }
+import ./units { Minutes, show_bytes, show_length, show_rate, show_time }
 
 type Row = List<Text>
 
@@ -116,8 +116,6 @@ fn minutes_down(run: Simulation, pass: Pass) -> Int {
 
   count
 }
-
-fn show_rate(bytes_per_second: Int) -> Text { "{show_bytes(bytes_per_second)}/s" }
 
 fn results(run: Simulation) -> Text {
   var rows = List<Row>()

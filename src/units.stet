@@ -62,3 +62,17 @@ pub fn show_bytes(bytes: Int) -> Text {
 
   text
 }
+
+// Nothing is rounded, since readers add up rates to see that the reserve was kept.
+pub fn show_rate(bytes_per_second: Int) -> Text {
+  var text = "{bytes_per_second} B/s"
+  for (unit, places) in [("kB", 3), ("MB", 6), ("GB", 9)] {
+    scale = 10.pow(places)
+    if bytes_per_second < scale { break }
+    var decimals = (bytes_per_second % scale).zero_pad(places)
+    while decimals.size > 1 and decimals.ends_with("0") { _ = decimals.pop() }
+    text = "{bytes_per_second / scale}.{decimals} {unit}/s"
+  }
+
+  text
+}

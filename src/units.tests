@@ -50,3 +50,10 @@ test show_bytes {
   999_999       => "999.9 kB"
   2_500_000_000 => "2.5 GB"
 }
+
+test show_rate {
+  999            => "999 B/s"
+  1000           => "1.0 kB/s"
+  1_050_000      => "1.05 MB/s"
+  10_000_000_000 => "10.0 GB/s"
+}
