@@ -45,3 +45,17 @@ slowdown site=base at=1d for=3650d speed=1%
 END
 "$PROGRAM" largest > out
 expect_ending 'ended at 3650d 00:00: 1 on time, 0 late, 2 unfinished'
+
+# Ten years of ordinary work take a few seconds. The machine is slowed each night to save power.
+awk 'BEGIN {
+  print "run for=3650d\nwindow at=2h for=6h rate=1MB/s reserved=250kB/s"
+  for (day = 0; day < 3650; day++) {
+    print "slowdown site=base at=" day "d20h for=8h speed=50%\noutage at=" day "d3h for=10m"
+    for (hour = 0; hour < 24; hour += 4) {
+      print "chain c" day "-" hour " at=" day "d" hour "h size=1GB readers=base due=1d"
+      print "step model base=1h mainland=10m output=1MB"
+    }
+  }
+}' > decade
+timeout 30 "$PROGRAM" decade > out || { echo "a decade failed, or took over 30 s"; exit 1; }
+expect_ending '21900 on time, 0 late, 0 unfinished'
