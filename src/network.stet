@@ -2,7 +2,8 @@
 import random
 import ./chain { Site }
 import ./frame { Frame }
-import ./scenario { Trouble }
+import ./scenario { Noise, Trouble }
+import ./timeline { Timeline }
 import ./timetable { Pass, header_bytes }
 import ./units { Minutes, Percent }
 
@@ -21,7 +22,8 @@ data Tally { minute: Minutes = 0, bytes: Int = 0 }
 spec data Transmission { to: Site, minute: Int, bytes: Int }
 
 pub type Network {
-  trouble: Trouble,
+  weather: Timeline,
+  noise: Noise,
   rng: random.Rng,
   in_flight: List<Delivery> = [],
   north: Tally = Tally {},
@@ -45,9 +47,11 @@ pub spec fn Network.load(self, to: Site, minute: Int) -> Int {
   @history.sum(sent => if sent.to == to and sent.minute == minute { sent.bytes } else { 0 })
 }
 
-pub fn Network.new(take trouble: Trouble, seed: Int) -> Network {
-  Network { trouble, rng: random.new(seed) }
+pub fn Network.new(trouble: Trouble, seed: Int) -> Network {
+  Network { weather: trouble.link_timeline(), noise: trouble.noise, rng: random.new(seed) }
 }
+
+pub fn Network.is_down(self, minute: Minutes) -> Bool { @weather.level_at(minute) == 0 }
 
 // Unless something goes wrong, the frame arrives as the next minute begins.
 pub fn Network.send(edit self, to: Site, frame: Frame, pass: Pass) {
@@ -63,13 +67,13 @@ pub fn Network.send(edit self, to: Site, frame: Frame, pass: Pass) {
   }
 
   @history = proof_only(@history + [transmission(to, frame)])
-  is_lost = @trouble.is_link_down(frame.sent_at) or @happens(@trouble.noise.lost)
+  is_lost = @is_down(frame.sent_at) or @happens(@noise.lost)
   @meter(to, pass, frame, is_lost)
   if is_lost { return }
 
-  copies = if @happens(@trouble.noise.repeated) { 2 } else { 1 }
+  copies = if @happens(@noise.repeated) { 2 } else { 1 }
   for _ in 0..copies {
-    delay = if @happens(@trouble.noise.late) { @rng.between(1, max_extra_delay) } else { 0 }
+    delay = if @happens(@noise.late) { @rng.between(1, max_extra_delay) } else { 0 }
     @in_flight.push(Delivery { to, due: frame.sent_at + 1 + delay, frame })
   }
 }

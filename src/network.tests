@@ -1,6 +1,6 @@
 import ./frame { Chunk }
-import ./scenario { Noise, Period }
 import ./spans { Span }
+import ./timeline { Period }
 import ./timetable { Window }
 
 const a_pass = Pass {

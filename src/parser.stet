@@ -1,7 +1,8 @@
 // Reads a scenario file. README.md describes the format.
 import ./chain { Chain, Step }
 import ./fields { Fields, Mistake }
-import ./scenario { Noise, Period, Scenario, Slowdown }
+import ./scenario { Noise, Scenario, Slowdown }
+import ./timeline { Period }
 import ./timetable { Window }
 import ./units { minutes_per_day }
 

@@ -111,7 +111,7 @@ fn link(run: Simulation) -> Text {
 fn minutes_down(run: Simulation, pass: Pass) -> Int {
   var count = 0
   for minute in pass.opens..min(pass.closes, run.now) {
-    if run.scenario.trouble.is_link_down(minute) { count += 1 }
+    if run.link.is_down(minute) { count += 1 }
   }
 
   count

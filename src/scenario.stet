@@ -1,5 +1,6 @@
 // A run's input: what the nodes are told in advance, and the trouble that they aren't told of.
-import ./chain { Chain, Site, full_speed }
+import ./chain { Chain, Site }
+import ./timeline { Dip, Period, Timeline }
 import ./timetable { Timetable }
 import ./units { Minutes, Percent, minutes_per_day }
 
@@ -12,7 +13,6 @@ pub data Setup {
   chains: List<Chain> = [],  // indexed by ChainId
 }
 
-pub data Period { start: Minutes, length: Minutes }
 pub data Slowdown { site: Site, period: Period, speed: Percent }
 
 // The chance of each mishap, for each frame.
@@ -37,18 +37,12 @@ pub fn Setup.machines_at(self, site: Site) -> MachineCount {
   }
 }
 
-fn Period.has(self, minute: Minutes) -> Bool { @start <= minute < @start + @length }
-
-pub fn Trouble.is_link_down(self, minute: Minutes) -> Bool {
-  @outages.any(outage => outage.has(minute))
+// The link's level is 0 in an outage.
+pub fn Trouble.link_timeline(self) -> Timeline {
+  Timeline(@outages.map(period => Dip { period, level: 0 }))
 }
 
-// Where slowdowns overlap, the worst one counts.
-pub fn Trouble.speed_at(self, site: Site, minute: Minutes) -> Percent {
-  var speed: Percent = full_speed
-  for slowdown in @slowdowns {
-    if slowdown.site == site and slowdown.period.has(minute) { speed = min(speed, slowdown.speed) }
-  }
-
-  speed
+pub fn Trouble.speed_timeline(self, site: Site) -> Timeline {
+  at_site = @slowdowns.filter(each => each.site == site)
+  Timeline(at_site.map(each => Dip { period: each.period, level: each.speed }))
 }

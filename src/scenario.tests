@@ -1,6 +1,6 @@
 test "an outage covers its first minute, and not the one after its last" {
   trouble = Trouble { outages: [Period { start: 10, length: 5 }] }
-  expect [9, 10, 14, 15].map(minute => trouble.is_link_down(minute)) == [false, true, true, false]
+  expect [9, 10, 14, 15].map(minute => trouble.link_timeline().level_at(minute)) == [100, 0, 0, 100]
 }
 
 test "the worst of a site's slowdowns counts" {
@@ -11,6 +11,7 @@ test "the worst of a site's slowdowns counts" {
     ],
   }
 
-  expect [0, 5, 10, 15].map(minute => trouble.speed_at(:base, minute)) == [50, 20, 20, 100]
-  expect trouble.speed_at(:mainland, 5) == 100
+  expect [0, 5, 10, 15].map(minute => trouble.speed_timeline(:base).level_at(minute))
+    == [50, 20, 20, 100]
+  expect trouble.speed_timeline(:mainland).level_at(5) == 100
 }

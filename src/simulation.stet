@@ -4,6 +4,7 @@ import ./ledger { Publication }
 import ./network { Network }
 import ./node { Node }
 import ./scenario { Scenario }
+import ./timeline { Timeline }
 import ./units { Minutes }
 
 pub type Simulation {
@@ -12,6 +13,8 @@ pub type Simulation {
   pub readonly base: Node,
   pub readonly mainland: Node,
   pub readonly link: Network,
+  speeds: Map<Site, Timeline>,
+  collections: Map<Minutes, List<ChainId>>,  // the chains whose datasets appear in each minute
 }
   // The two ledgers are at different sites, and both know where each chain's readers are.
   claim @base.site == :base and @mainland.site == :mainland
@@ -47,10 +50,15 @@ pub fn run(take given: Scenario, seed: Int) -> Simulation {
 }
 
 fn Simulation.new(take given: Scenario, seed: Int) -> Simulation {
+  var collections = Map<Minutes, List<ChainId>>()
+  for id, each in given.setup.chains { collections.get_or_insert(each.collected, []).push(id) }
+
   Simulation {
     base: Node(:base, given.setup),
     mainland: Node(:mainland, given.setup),
     link: Network(given.trouble, seed),
+    speeds: Map.of(Site.all, site => (site, given.trouble.speed_timeline(site))),
+    collections,
     scenario: given,
   }
 }
@@ -90,14 +98,14 @@ fn Simulation.tick(edit self) {
 
 // This also moves the clock on, so that no minute can be run twice.
 fn Simulation.run_nodes(edit self) {
-  for id, each in @scenario.setup.chains {
-    if each.collected == @now { @base.collect(id) }
+  if @collections.get(@now) is some(ids) {
+    for id in ids { @base.collect(id) }
   }
 
   scheduled = @scenario.setup.timetable.pass_at(@now)
   for site in Site.all {
     edit running = if site == :base { @base } else { @mainland }
-    running.begin_minute(@now, @scenario.trouble.speed_at(site, @now))
+    running.begin_minute(@now, @speeds[site].level_at(@now))
     if scheduled is some(pass) and running.transmit(@now, pass.window) is some(frame) {
       @link.send(site.other(), frame, pass)
     }

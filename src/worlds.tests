@@ -1,7 +1,8 @@
 // Random scenarios, scaled so that computing and shipping are both often worth choosing.
 import random { Rng }
 import ./chain { Chain, Site, Step }
-import ./scenario { Noise, Period, Scenario, Setup, Slowdown, Trouble }
+import ./scenario { Noise, Scenario, Setup, Slowdown, Trouble }
+import ./timeline { Period }
 import ./timetable { Timetable, Window }
 import ./units { horizon }
 
