@@ -73,6 +73,10 @@ test complaint {
   "step"                   => "1: a step needs a name, with no = or control character in it"
 }
 
+test "a loss of half a percent is refused for not being whole" {
+  expect complaint("noise lost=0.5%") == "1: lost=0.5% should be a whole number from 0% to 100%"
+}
+
 test "chains and windows have to make sense" {
   expect complaint(a_step) == "1: a step has to follow its chain"
   expect complaint(a_window + a_chain) == "2: this chain has no steps"
