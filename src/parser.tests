@@ -77,6 +77,24 @@ test "a loss of half a percent is refused for not being whole" {
   expect complaint("noise lost=0.5%") == "1: lost=0.5% should be a whole number from 0% to 100%"
 }
 
+test "a fraction in any number is accepted, or refused for not being whole" {
+  valid = """
+    run for=7m
+    machines base=2 mainland=4
+    window at=2m for=3m rate=900B/s reserved=250B/s
+    chain ice at=1m size=4B readers=base due=20m
+    step map base=3m mainland=10m output=5B
+    outage at=1m for=30m
+    slowdown site=base at=5m for=1m speed=25%
+    noise lost=5% late=2% repeated=1%
+    """
+  for at in 1..valid.size {
+    if not valid[at - 1].is_digit() or valid[at].is_digit() { continue }
+    said = complaint("{valid[..at]}.5{valid[at..]}")
+    expect said == "accepted" or said.contains("whole")
+  }
+}
+
 test "chains and windows have to make sense" {
   expect complaint(a_step) == "1: a step has to follow its chain"
   expect complaint(a_window + a_chain) == "2: this chain has no steps"
