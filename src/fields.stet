@@ -44,15 +44,15 @@ pub fn Fields.length(edit self, key: Str) -> Minutes {
 }
 
 pub fn Fields.bytes(edit self, key: Str) -> ByteCount {
-  @value(key, "a size from 1B to 1PB", units.parse_bytes)
+  @value(key, "whole bytes, from 1B to 1PB", units.parse_bytes)
 }
 
 pub fn Fields.rate(edit self, key: Str) -> BytesPerSecond {
-  @value(key, "a rate from 0B/s to 10GB/s", units.parse_rate)
+  @value(key, "whole bytes a second, with a capital B, from 0B/s to 10GB/s", units.parse_rate)
 }
 
 pub fn Fields.percent(edit self, key: Str) -> Percent {
-  @value(key, "from 0% to 100%", units.parse_percent)
+  @value(key, "a whole number from 0% to 100%", units.parse_percent)
 }
 
 pub fn Fields.site(edit self, key: Str) -> Site {
@@ -60,5 +60,5 @@ pub fn Fields.site(edit self, key: Str) -> Site {
 }
 
 pub fn Fields.machines(edit self, key: Str) -> MachineCount {
-  @value(key, "a number, at least 1", text => MachineCount.of(try text.to_int()))
+  @value(key, "a whole number, at least 1", text => MachineCount.of(try text.to_int()))
 }

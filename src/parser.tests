@@ -66,9 +66,9 @@ test complaint {
   "run for=0m"             => "1: for= should be at least 1m"
   "run for=90s"            => "1: for=90s should be whole minutes up to 3650d, such as 1d2h30m"
   "run for=1d\nrun for=2d" => "2: there is already a run line"
-  "machines base=0"        => "1: base=0 should be a number, at least 1"
+  "machines base=0"        => "1: base=0 should be a whole number, at least 1"
   "slowdown site=moon"     => "1: site=moon should be base or mainland"
-  "noise lost=200%"        => "1: lost=200% should be from 0% to 100%"
+  "noise lost=200%"        => "1: lost=200% should be a whole number from 0% to 100%"
   "chain at=1h"            => "1: a chain needs a name, with no = or control character in it"
   "step"                   => "1: a step needs a name, with no = or control character in it"
 }
