@@ -212,8 +212,7 @@ fn Node.open(edit self, id: ChainId) -> Int {
 fn Node.offer(edit self, id: ChainId, now: Minutes, computed_at: Site) {
   if not @ledger.offer(Publication { chain: id, at: now, computed_at }) { return }
 
-  // If the base has sent any of the chain's data, it keeps the job until the mainland drops its
-  // own.
+  // If the base has sent any of the data, it keeps the job until the mainland drops its own.
   edit published = @jobs[@open(id)]
   if computed_at == @site and not published.uploads.is_empty() { published.published_at = now }
   @close(id)

@@ -57,3 +57,41 @@ test "a late frame doesn't replace newer news" {
   base.receive(7, Frame { sent_at: 4, speed: 100 })
   expect base.peer_speed() == 20
 }
+
+test "the base keeps a published chain's job, unlisted, until the mainland has dropped its own" {
+  var base = node_at(:base, :base), mainland = node_at(:mainland, :base)
+  base.collect(0)
+  base.begin_minute(0, 0)
+  mainland.receive(1, base.frame_at(0))
+  base.offer(0, 1, :base)
+  base.receive(2, mainland.frame_at(1))
+  expect base.jobs.size == 1
+
+  news = base.frame_at(2)
+  expect news.statuses.is_empty()
+  mainland.receive(3, news)
+  base.receive(4, mainland.frame_at(3))
+  expect base.jobs.is_empty()
+}
+
+// The mainland's frames are sent from minute 0 on, one a minute, and arrive at these minutes.
+fn reason_after(arrivals: [Minutes]) -> Reason? {
+  var base = node_at(:base, :base)
+  for sent_at, now in arrivals { base.receive(now, Frame { sent_at, speed: 100 }) }
+  base.review_reason
+}
+
+expect reason_after([1, 2]) is none
+expect reason_after([1, 3]) == :late_news
+
+test "a receipt for data that seemed lost prompts a review" {
+  var base = node_at(:base, :base), mainland = node_at(:mainland, :base)
+  base.collect(0)
+  base.begin_minute(0, 0)
+  delayed = base.frame_at(0)
+  base.receive(2, mainland.frame_at(1))
+  base.begin_minute(2, 0)
+  mainland.receive(2, delayed)
+  base.receive(3, mainland.frame_at(2))
+  expect base.review_reason == :late_news
+}

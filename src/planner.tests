@@ -55,3 +55,12 @@ test "a chain is planned around the more urgent ones" {
   expect review(edit jobs, forecast_with(50), 0).map(decision => decision.chosen)
     == [Choice { split: 0, finish: 8 }, Choice { split: 1, finish: 9 }]
 }
+
+test "the mainland is taken to know of a publication once a frame has come south since" {
+  var job = Job { ..job_at_base(:base, 2), progress: Progress { stage: 2 }, published_at: 10 }
+  still_working = Status { progress: Progress { stage: 1 }, received: Map() }
+  job.hear(still_working, 9)
+  expect leftover_ends(job, forecast_with(100), 15) == 16
+  job.hear(still_working, 10)
+  expect leftover_ends(job, forecast_with(100), 15) == 11
+}
