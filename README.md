@@ -59,4 +59,5 @@ Reading scenarios and writing the report are otherwise only tested. The proofs d
 [The simulation's tests](src/simulation.tests) have:
 - Stories that were worked out by hand. Each reason for a review changes a plan in one of them.
 - Random worlds in which estimates have to come true to the minute: calm ones, and ones where slow machines and a lost window have changed the plans.
+- Stormy worlds in which, whenever the base has heard from the mainland, an extra review must change no plan.
 - Stormy worlds with a tap on the link. An [audit](src/audit.tests) checks the rules from outside. A [plain base](src/shadow.tests) works out when reviews are due and both figures of every change of plan, and a [plain mainland](src/mainland_shadow.tests) checks what the base is told. They share no code with the nodes, but they do follow the same rules.
