@@ -35,7 +35,7 @@ The same scenario and seed always give the same run. The exit code is 0 even if 
     slowdown site=base at=17h for=1d speed=20%
     noise lost=2% late=1% repeated=1%  # the chance for each frame; any may be left out
 
-Percentages are whole numbers. Times are whole minutes, counted from the start of the run, and the report's `1d 02:30` is a scenario's `1d2h30m`. So that the totals fit in 64 bits, times go up to 3650d, sizes to 1PB and rates to 10GB/s.
+Sizes and rates are in bytes, so `8Gb` and `8Mb/s` are refused. Percentages are whole numbers. Times are whole minutes, counted from the start of the run, and the report's `1d 02:30` is a scenario's `1d2h30m`. So that the totals fit in 64 bits, times go up to 3650d, sizes to 1PB and rates to 10GB/s.
 
 ## How the nodes work
 

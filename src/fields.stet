@@ -44,6 +44,10 @@ pub fn Fields.length(edit self, key: Str) -> Minutes {
 }
 
 pub fn Fields.bytes(edit self, key: Str) -> ByteCount {
+  if @unread.get(key) is some(text) and text.ends_with("b") {
+    fail Mistake { message: "{key}={text} should be bytes, with a capital B, since b means bits" }
+  }
+
   @value(key, "whole bytes, from 1B to 1PB", units.parse_bytes)
 }
 

@@ -25,6 +25,19 @@ test "a mistake is reported with its line" with scenarios {
   })
 }
 
+test "a size in bits is a mistake" with scenarios {
+  (size, output, place) = each(("8Gb", "10MB", "2: size=8Gb"), ("8gB", "10mb", "3: output=10mb"))
+  scenario = """
+    window at=2h for=4h rate=1MB/s reserved=250kB/s
+    chain ice at=0m size={size} readers=mainland due=2d
+      step forecast base=30h mainland=30m output={output}
+    """
+  with_scenario(scenario, () => {
+    stderr = "ship-north: line {place} should be bytes, with a capital B, since b means bits\n"
+    expect run_command("in") == CommandResult { exit_code: 1, stderr }
+  })
+}
+
 test "a missing file or operand exits with 2" with scenarios {
   with_scenario("", () => {
     expect run_command("x")

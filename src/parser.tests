@@ -77,6 +77,22 @@ test "a loss of half a percent is refused for not being whole" {
   expect complaint("noise lost=0.5%") == "1: lost=0.5% should be a whole number from 0% to 100%"
 }
 
+test "a size or an output that ends in a small b is refused on its line" {
+  size = each("8Gb", "10mb", "1Kib", "8b", "1.5b", "9Pb")
+  advice = "should be bytes, with a capital B, since b means bits"
+  expect complaint(a_chain.replace("4GB", size) + a_step) == "1: size={size} {advice}"
+  expect complaint(a_chain + a_step.replace("5MB", size)) == "2: output={size} {advice}"
+}
+
+test "other sizes don't need a capital, or a B" {
+  size = each("8GB", "8gB", "8G", "8g", "8000000000")
+  found = parse(a_chain.replace("4GB", size) + a_step.replace("5MB", size)).setup.chains[0]
+  expect found.size == 8_000_000_000 and found.steps[0].output == 8_000_000_000
+}
+
+expect complaint(a_chain.replace("4GB", "2PB"))
+  == "1: size=2PB should be whole bytes, from 1B to 1PB"
+
 test "a fraction in any number is accepted, or refused for not being whole" {
   valid = """
     run for=7m
