@@ -23,8 +23,10 @@ pub data Job {
   published_at: Minutes? = none,
 }
 
-// The stage that this site is working toward.
-pub fn Job.goal(self) -> Stage { @plan?.split else @chain.last_stage() }
+// The stage that this site is working toward. A plan has no say once the result is published.
+pub fn Job.goal(self) -> Stage {
+  if @published_at is none and @plan is some(plan) { plan.split } else { @chain.last_stage() }
+}
 
 // Whether this stage is of no use to the readers until it has crossed the link.
 pub fn Job.has_to_ship(self, stage: Stage) -> Bool {

@@ -16,6 +16,12 @@ test "a result isn't shipped away from its readers" {
   expect (job.next_piece(9000, 0) is none) == (readers == :base)
 }
 
+test "none of a published chain's data is sent, whatever its plan says" {
+  var job = Job { ..job_at_base(:base, each(0..=2)), progress: Progress { stage: 2 } }
+  job.published_at = 5
+  expect job.next_piece(9000, 5) is none
+}
+
 test "the base stops once the mainland is past the split, unless it wants the result itself" {
   split = each(0..=2)
   var job = job_at_base(:base, split)

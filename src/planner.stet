@@ -15,7 +15,10 @@ pub data Decision { chain: ChainId, dropped: Choice?, chosen: Choice }
 pub fn review(edit jobs: [Job], take forecast: Forecast, now: Minutes) -> List<Decision> {
   var decisions = List<Decision>()
   for edit each in jobs {
-    if decide(edit each, forecast, now) is some(decision) { decisions.push(decision) }
+    if each.published_at is none and decide(edit each, forecast, now) is some(decision) {
+      decisions.push(decision)
+    }
+
     if leftover_route(each) is some(leftover) {
       forecast.book(leftover, until: leftover_ends(each, forecast, now) else horizon)
     }
@@ -27,6 +30,7 @@ pub fn review(edit jobs: [Job], take forecast: Forecast, now: Minutes) -> List<D
 }
 
 fn decide(edit job: Job, forecast: Forecast, now: Minutes) -> Decision? {
+  require job.published_at is none
   claim if result is none { job.plan == old job.plan }
   claim if result is some(decision) {
     job.plan?.split == decision.chosen.split and (old job.plan)?.split == decision.dropped?.split

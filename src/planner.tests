@@ -64,3 +64,19 @@ test "the mainland is taken to know of a publication once a frame has come south
   job.hear(still_working, 10)
   expect leftover_ends(job, forecast_with(100), 15) == 11
 }
+
+test "a published chain isn't planned again, and its unsent data holds nothing up" {
+  waiting = Job { ..job_at_base(:mainland, 0), id: 1, plan: none }
+  published = Job { ..job_at_base(:base, 0), progress: Progress { stage: 2 }, published_at: 0 }
+  var jobs: List<Job> = [published, waiting]
+  expect review(edit jobs, forecast_with(50), 0)
+    == [Decision { chain: 1, dropped: none, chosen: Choice { split: 0, finish: 8 } }]
+}
+
+test "the mainland carries on with a published chain's data, even if that's still the plan" {
+  var job = Job { ..job_at_base(:base, 1), progress: Progress { stage: 2 }, published_at: 10 }
+  job.hear(Status { progress: Progress { stage: 1 }, received: Map() }, 9)
+  expect leftover_route(job)
+    == Route { start: 9, legs: [:compute(:mainland, [300]), :ship(:base, 100)] }
+  expect leftover_ends(job, forecast_with(100), 15) == 16
+}
