@@ -12,7 +12,7 @@ It prints each plan and why it changed, where each step ran, each window's traff
     time      chain      plan                  estimate  old plan's  reviewed because
     0d 00:00  telescope  ship after filter     0d 08:07
     0d 01:00  sea-ice    ship after calibrate  0d 03:13
-    0d 03:05  sea-ice    all at base           0d 08:05  0d 14:02    the window was lost
+    0d 03:05  sea-ice    all at base           0d 07:30  0d 14:02    the window was lost
 
 The same scenario and seed always give the same run. The exit code is 0 even if results were late, 1 for a mistake in the scenario, 2 for a wrong command line or a file that can't be read, and 3 if output was lost.
 

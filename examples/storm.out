@@ -2,14 +2,14 @@ PLANS
 time      chain      plan                  estimate  old plan's  reviewed because
 0d 00:00  telescope  ship after filter     0d 08:07
 0d 01:00  sea-ice    ship after calibrate  0d 03:13
-0d 03:05  sea-ice    all at base           0d 08:05  0d 14:02    the window was lost
+0d 03:05  sea-ice    all at base           0d 07:30  0d 14:02    the window was lost
 0d 16:00  seismic    all at base           1d 02:01
 0d 17:00  seismic    ship raw data         1d 03:10  2d 02:01    the base changed speed
 
 STEPS
 chain      step       done at base  done on mainland  copy used
 sea-ice    calibrate  0d 02:00      -                 base
-sea-ice    forecast   0d 08:05      0d 03:14          base (the other was discarded)
+sea-ice    forecast   0d 07:30      0d 03:14          base (the other was discarded)
 seismic    detect     -             1d 03:01          mainland
 seismic    locate     -             1d 03:11          mainland
 telescope  filter     0d 02:30      -                 base
@@ -24,7 +24,7 @@ window    length        rate    reserved    our peak   north     south      lost
 
 RESULTS
 chain      readers   collected  deadline  reached readers
-sea-ice    base      0d 01:00   0d 13:00  0d 08:05         on time
+sea-ice    base      0d 01:00   0d 13:00  0d 07:30         on time
 seismic    mainland  0d 16:00   1d 04:00  1d 03:11         on time
 telescope  mainland  0d 00:00   2d 00:00  1d 08:03         on time
 

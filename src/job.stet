@@ -51,6 +51,13 @@ pub fn Job.wants_machine(self) -> Bool {
   @progress is not none and not @holds(@goal()) and not @is_handed_over(@goal())
 }
 
+// Whether the base could run a step that the plan doesn't ask of it. Once the mainland has the
+// plan's data, that's only of use to readers at the base.
+pub fn Job.has_spare_work(self) -> Bool {
+  if @site != :base or @progress is none or @has_result() or @wants_machine() { return false }
+  @chain.readers == :base or not @is_handed_over(@goal())
+}
+
 // Runs for a minute. If that finishes a step, it returns the step's index.
 pub fn Job.work(edit self, speed: Percent) -> Size? {
   edit progress = @progress else panic("only a job that has its input is given a machine")

@@ -47,3 +47,30 @@ test "a repeated or an earlier stage doesn't undo work" {
   job.receive(0, Span { start: 0, end: 20_000 })
   expect job.progress == Progress { stage: 1, work: 100 }
 }
+
+test "spare work begins where planned work ends, and goes on to the last step" {
+  var job = job_at_base(each(Site.all), 1)
+  wishes = [0, 1, 2].map(stage => {
+    job.progress = Progress { stage }
+    (job.wants_machine(), job.has_spare_work())
+  })
+
+  expect wishes == [(true, false), (false, true), (false, false)]
+}
+
+test "only a chain for readers at the base gets spare work once the mainland has its plan's data" {
+  readers = each(Site.all)
+  stage = each(0..=2)
+  var job = Job { ..job_at_base(readers, 1), progress: Progress { stage: 1 } }
+  _ = job.next_piece(9000, 4)
+  expect job.has_spare_work()
+  job.hear(Status { progress: Progress { stage }, received: Map() }, 5)
+  expect job.has_spare_work() == (readers == :base or stage == 0)
+}
+
+test "spare work begins short of the split if the mainland is already past it" {
+  readers = each(Site.all)
+  var job = job_at_base(readers, 1)
+  job.hear(Status { progress: Progress { stage: 1 }, received: Map() }, 5)
+  expect not job.wants_machine() and job.has_spare_work() == (readers == :base)
+}

@@ -8,6 +8,7 @@ import ./forecast { Forecast, Outlook }
 import ./frame { Chunk, Frame, Progress, Status }
 import ./job { Job }
 import ./ledger { Ledger, Publication }
+import ./machines
 import ./planner { Decision }
 import ./scenario { Setup }
 import ./timetable { Window, header_bytes }
@@ -164,13 +165,11 @@ fn Node.news_of_publications(self) -> List<ChainId> {
   latest.statuses.keys().filter(id => @closed.has(id))
 }
 
-// Gives each machine to one of the most urgent jobs, for the minute that ends at `until`.
+// Runs the machines for the minute that ends at `until`.
 pub fn Node.work(edit self, until: Minutes) {
-  var idle: Int = @setup.machines_at(@site), results = List<ChainId>()
-  for edit each in @jobs {
-    if idle == 0 { break }
-    if not each.wants_machine() { continue }
-    idle -= 1
+  var results = List<ChainId>()
+  for index in machines.share(@jobs, @setup.machines_at(@site)) {
+    edit each = @jobs[index]
     step = each.work(@speed) else continue
     @finished_steps.get_or_insert(each.id, []).push(FinishedStep { step, at: until })
     if each.has_result() { results.push(each.id) }

@@ -36,7 +36,7 @@ test "the copy that's used is the one that was published, whatever the last plan
     outage at=1m for=1h
     """)
   expect lines.has("0d 00:06 ice all at base 1d 00:01 1d 01:02 the window was lost")
-  expect lines.has("ice trim 0d 00:16 0d 00:02 mainland (the other was discarded)")
+  expect lines.has("ice trim 0d 00:10 0d 00:02 mainland (the other was discarded)")
   expect lines.has("ice map - 0d 01:02 mainland")
 }
 

@@ -97,7 +97,8 @@ fn Shadow.review(edit self, now: Minutes, reason: Reason) {
   var bookings = Diary(@world.setup, link_from)
   for index in 0..@chains.size {
     known = copy @chains[index]
-    options = List.filled_by(known.chain.steps.size + 1, split => @what_is_left(known, split, now))
+    last = known.chain.steps.size
+    options = List.filled_by(last + 1, split => @what_is_left(known, split, now))
     choices = List.filled_by(options.size, split => Choice {
       split,
       finish: bookings.finish(options[split]),
@@ -105,8 +106,15 @@ fn Shadow.review(edit self, now: Minutes, reason: Reason) {
 
     best = choices.min_by(each => (rank(each), options[each.split].bytes())) else panic("no split")
     dropped = known.split.map(split => choices[split])
-    chosen = if dropped is some(current) and rank(current) == rank(best) { current } else { best }
-    if chosen != dropped {
+    var chosen = if dropped is some(current) and rank(current) == rank(best) {
+      current
+    } else {
+      best
+    }
+
+    if known.published_at is not none {
+      chosen = choices[last]  // That's what happened, whatever the plan was.
+    } else if chosen != dropped {
       decision = Decision { chain: known.id, dropped, chosen }
       @decisions.push(LoggedDecision { at: now, reason, decision })
     }
@@ -180,6 +188,7 @@ fn Shadow.check_sent(edit self, sent: Frame) {
   for edit known in @chains {
     split = known.split else panic("a new dataset is planned at once")
     is_ready = known.progress.stage >= split
+      and known.published_at is none
       and not known.stays_here(split)
       and not known.is_with_mainland(split)
     unsent = known.unsent(split)
@@ -197,12 +206,19 @@ fn Shadow.check_sent(edit self, sent: Frame) {
 }
 
 fn Shadow.work(edit self, minute: Int) {
-  var busy = 0, finished = List<Size>()
-  for edit known in @chains {
+  var planned = List<Size>(), spare = List<Size>()
+  for known in @chains {
     split = known.split else panic("a new dataset is planned at once")
-    if known.progress.stage >= split or known.is_with_mainland(split) { continue }
-    if busy == @world.setup.base_machines { break }
-    busy += 1
+    if known.progress.stage == known.chain.steps.size { continue }
+    if known.chain.readers == :mainland and known.is_with_mainland(split) { continue }
+    is_planned = known.progress.stage < split and not known.is_with_mainland(split)
+    if is_planned { planned.push(known.id) } else { spare.push(known.id) }
+  }
+
+  queue = planned + spare
+  var finished = List<Size>()
+  for edit known in @chains {
+    if not queue.first_items(@world.setup.base_machines).has(known.id) { continue }
     known.progress.work += @base_speed
     if known.progress.work >= 100 * known.chain.steps[known.progress.stage].base_time {
       known.progress = Progress { stage: known.progress.stage + 1 }

@@ -16,9 +16,17 @@ fn story(lines: Str) -> Simulation {
   run(parser.parse("window at=1h for=1h rate=2kB/s reserved=1kB/s\n{lines}"), 1)
 }
 
-// Each of the base's decisions, as its time, its reason and the split that it chose.
+// The least urgent chain, whose planned work outlasts the run. It leaves no machine for spare work,
+// so a story's own chain is computed at the base only while its plan says so.
+const chore =
+  "chain chore at=0m size=1PB readers=base due=9d\nstep grind base=40d mainland=1m output=1B"
+
+// Each of the base's decisions but the chore's, as its time, its reason and the split that it
+// chose.
 fn Simulation.choices(self) -> List<(Int, node.Reason, Int)> {
-  @base.decisions.map(logged => (Int(logged.at), logged.reason, Int(logged.decision.chosen.split)))
+  @base.decisions
+    .filter(logged => @scenario.setup.chains[logged.decision.chain].name != "chore")
+    .map(logged => (Int(logged.at), logged.reason, Int(logged.decision.chosen.split)))
 }
 
 fn Simulation.go_on_for(edit self, minutes: Int) {
@@ -79,59 +87,69 @@ test "the base ships the raw data after all when its machine falls behind" {
 }
 
 test "the base takes the work back when it hears that the mainland has stopped" {
+  (other_work, finish) = each(("", 100), (chore, 171))
   ended = story("""
     chain ice at=0m size=59kB readers=base due=1d
     step map base=100m mainland=20m output=1kB
     slowdown site=mainland at=70m for=1d speed=0%
+    {other_work}
     """)
   expect ended.choices() == [(0, :new_dataset, 0), (71, :mainland_speed, 1)]
-  expect ended.all_published() == [Publication { chain: 0, at: 171, computed_at: :base }]
+  expect ended.all_published() == [Publication { chain: 0, at: finish, computed_at: :base }]
 }
 
 test "the base takes the work back when the window closes without the result" {
   // The result is sent at minute 118. Two silent minutes are too few to lose the window.
+  (other_work, finish) = each(("", 300), (chore, 420))
   ended = story("""
     chain ice at=0m size=59kB readers=base due=1d
     step map base=5h mainland=57m output=1kB
     outage at=118m for=2m
+    {other_work}
     """)
   expect ended.choices() == [(0, :new_dataset, 0), (120, :window_closed, 1)]
-  expect ended.all_published() == [Publication { chain: 0, at: 420, computed_at: :base }]
+  expect ended.all_published() == [Publication { chain: 0, at: finish, computed_at: :base }]
 }
 
 test "the base takes the work back when one lost frame makes the result miss the window" {
   // The round trip needs the window's every minute. The frame of minute 71 shows the loss.
+  (other_work, finish) = each(("", 300), (chore, 372))
   ended = story("""
     chain ice at=0m size=2950kB readers=base due=1d
     step map base=5h mainland=9m output=1kB
     outage at=70m for=1m
+    {other_work}
     """)
   expect ended.choices() == [(0, :new_dataset, 0), (72, :data_lost, 1)]
-  expect ended.all_published() == [Publication { chain: 0, at: 372, computed_at: :base }]
+  expect ended.all_published() == [Publication { chain: 0, at: finish, computed_at: :base }]
 }
 
 test "the base takes the work back as soon as a lost piece makes the result miss the window" {
   // The result needs every minute from 70 on. The frame of minute 76 comes with a piece missing.
+  (other_work, finish) = each(("", 300), (chore, 377))
   ended = story("""
     chain ice at=0m size=59kB readers=base due=400m
     step map base=5h mainland=9m output=2950kB
     outage at=75m for=1m
+    {other_work}
     """)
   expect ended.choices() == [(0, :new_dataset, 0), (77, :result_coming, 1)]
-  expect ended.all_published() == [Publication { chain: 0, at: 377, computed_at: :base }]
+  expect ended.all_published() == [Publication { chain: 0, at: finish, computed_at: :base }]
 }
 
 test "after a gap in the news, the base sees that the mainland has fallen behind" {
   // The round trip needs the window's every minute. The frame of minute 72 is two minutes' work
   // short.
+  (other_work, finish) = each(("", 300), (chore, 373))
   ended = story("""
     chain ice at=0m size=59kB readers=base due=1d
     step map base=5h mainland=58m output=1kB
     outage at=70m for=2m
     slowdown site=mainland at=70m for=2m speed=0%
+    {other_work}
     """)
   expect ended.choices() == [(0, :new_dataset, 0), (73, :late_news, 1)]
-  expect ended.all_published() == [Publication { chain: 0, at: 373, computed_at: :base }]
+  expect ended.all_published() == [Publication { chain: 0, at: finish, computed_at: :base }]
 }
 
 test "when another chain finishes, the base sees that a result will miss the window" {
@@ -171,26 +189,30 @@ test "a plan that changes back still has the bytes that it sent" {
 }
 
 test "both sites finish a step in an outage, and readers at the base get one result" {
+  (other_work, finish) = each(("", 300), (chore, 385))
   var ended = story("""
     chain ice at=0m size=590kB readers=base due=1d
     step map base=5h mainland=20m output=1kB
     outage at=80m for=1h
+    {other_work}
     """)
   ended.go_on_for(1440)
   expect ended.choices() == [(0, :new_dataset, 0), (85, :window_lost, 1)]
   expect ended.mainland.finished_steps[0] == [node.FinishedStep { step: 0, at: 90 }]
-  expect ended.all_published() == [Publication { chain: 0, at: 385, computed_at: :base }]
+  expect ended.all_published() == [Publication { chain: 0, at: finish, computed_at: :base }]
 }
 
 test "both sites finish a step after a lost receipt, and readers on the mainland get one result" {
+  (other_work, finish) = each(("", 360), (chore, 375))
   var ended = story("""
     chain ice at=1h size=590kB readers=mainland due=1d
     step map base=5h mainland=20m output=1kB
     outage at=70m for=1h
+    {other_work}
     """)
   ended.go_on_for(2880)
   expect ended.choices() == [(60, :new_dataset, 0), (75, :window_lost, 1)]
-  expect ended.base.finished_steps[0] == [node.FinishedStep { step: 0, at: 375 }]
+  expect ended.base.finished_steps[0] == [node.FinishedStep { step: 0, at: finish }]
   expect ended.all_published() == [Publication { chain: 0, at: 90, computed_at: :mainland }]
 }
 
@@ -209,8 +231,9 @@ test "a chain isn't shipped to a mainland that's busy with one that the base too
 }
 
 test "the mainland is busy with a published chain until the base has been able to tell it" {
-  // The base publishes ice at minute 366, and the mainland hears at 1501. Wind waits there from
-  // minute 71 until then, and takes 50 minutes.
+  // The base publishes ice after the window, and the mainland hears at minute 1501. Wind waits
+  // there from minute 71 until then, and takes 50 minutes.
+  (other_work, finish) = each(("", 300), (chore, 366))
   ended = story("""
     machines base=1 mainland=1
     chain ice at=0m size=59kB readers=base due=7h
@@ -220,10 +243,11 @@ test "the mainland is busy with a published chain until the base has been able t
     chain snow at=400m size=59kB readers=mainland due=2d
     step sum base=5d mainland=1m output=1kB
     slowdown site=mainland at=65m for=2d speed=2%
+    {other_work}
     """)
-  expect ended.all_published().map(entry => entry.at) == [366, 1551, 1601]
+  expect ended.all_published().map(entry => entry.at) == [finish, 1551, 1601]
   expect ended.base.decisions.last_items(3).map(logged => logged.decision.chosen.finish)
-    == [366, 1551, 1601]
+    == [finish, 1551, 1601]
 }
 
 test "nothing at all is sent in a window that's wholly reserved" {
