@@ -1,12 +1,12 @@
 // A plain version of the base, which follows it through a run. From the frames on the link and its
-// own machines' speed, it works out when a review is due, every estimate, and what to send. It
-// calls none of the program's functions, and never looks inside a node.
+// own machines' speed, it works out when a review is due, every estimate, what to send and what to
+// compute. It calls none of the program's functions, and never looks inside a node.
 import ./audit { Tap }
 import ./chain { Chain, Site }
 import ./diary { Agenda, Diary, Task }
 import ./frame { Frame, Progress }
 import ./model
-import ./node { LoggedDecision, Reason }
+import ./node { FinishedStep, LoggedDecision, Reason }
 import ./planner { Choice, Decision }
 import ./scenario { Scenario }
 import ./spans { Span }
@@ -39,6 +39,7 @@ pub type Shadow {
   heard_at: Int? = none,  // in this window
   is_window_lost: Bool = false,
   pub readonly decisions: List<LoggedDecision> = [],
+  pub readonly finished_steps: Map<Size, List<FinishedStep>> = Map(),
 }
 
 pub fn Shadow.new(take world: Scenario) -> Shadow { Shadow { world } }
@@ -221,6 +222,8 @@ fn Shadow.work(edit self, minute: Int) {
     if not queue.first_items(@world.setup.base_machines).has(known.id) { continue }
     known.progress.work += @base_speed
     if known.progress.work >= 100 * known.chain.steps[known.progress.stage].base_time {
+      step = FinishedStep { step: known.progress.stage, at: minute + 1 }
+      @finished_steps.get_or_insert(known.id, []).push(step)
       known.progress = Progress { stage: known.progress.stage + 1 }
       if not known.stays_here(known.progress.stage) { continue }
       @reasons.add(:chain_finished)

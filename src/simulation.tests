@@ -250,6 +250,32 @@ test "the mainland is busy with a published chain until the base has been able t
     == [finish, 1551, 1601]
 }
 
+test "spare work publishes a result while the mainland is still working on it, and only once" {
+  // The mainland would have the result back at minute 82, but slows down unheard.
+  var ended = story("""
+    chain ice at=0m size=59kB readers=base due=1d
+    step map base=83m mainland=20m output=1kB
+    outage at=79m for=4m
+    slowdown site=mainland at=79m for=1d speed=1%
+    """)
+  ended.go_on_for(1440)
+  expect ended.choices() == [(0, :new_dataset, 0)]
+  expect ended.all_published() == [Publication { chain: 0, at: 83, computed_at: :base }]
+  expect ended.mainland.finished_steps.is_empty()
+}
+
+test "spare work for mainland readers sends nothing until a review changes the plan" {
+  // The raw data's last piece is lost, which the base learns from the next window's first frame.
+  ended = story("""
+    chain ice at=0m size=3540kB readers=mainland due=1d
+    step map base=141m mainland=20m output=1kB
+    outage at=119m for=1m
+    """)
+  expect ended.base.finished_steps[0] == [node.FinishedStep { step: 0, at: 141 }]
+  expect ended.choices() == [(0, :new_dataset, 0), (1501, :contact_made, 1)]
+  expect ended.all_published() == [Publication { chain: 0, at: 1502, computed_at: :base }]
+}
+
 test "nothing at all is sent in a window that's wholly reserved" {
   given = parser.parse("""
     run for=2d
@@ -336,13 +362,45 @@ test "every rule holds through outages, slowdowns and noise" (seed: Int) {
   expect running.all_published().map(entry => entry.chain).sorted() == [0, 1, 2, 3, 4]
 }
 
-test "in a storm, the base reviews, estimates and sends just as a plain version does" (seed: Int) {
+test "in a storm, the base plans, computes and sends just as a plain version does" (seed: Int) {
   set_time_limit(120s)
   world = worlds.stormy(seed)
   var running = Simulation(world, seed), plain = Shadow(world)
   while running.now < world.time_limit and not running.is_finished() {
     plain.follow(running.tapped_tick())
     expect running.base.decisions == plain.decisions
+  }
+
+  expect running.base.finished_steps == plain.finished_steps
+}
+
+test "whatever the link does, readers at a base with machines to spare wait no longer than it takes" (
+  seed: Int,
+) {
+  var world = worlds.stormy(seed)
+  world.setup.base_machines = world.setup.chains.size
+  world.trouble.slowdowns.retain(each => each.site == :mainland)
+  ended = run(world, seed)
+  for id, each in world.setup.chains {
+    if each.readers != :base { continue }
+    expect ended.publication(id) is some(published)
+      and published.at <= each.collected + each.steps.sum(step => step.base_time)
+  }
+}
+
+test "in a storm, the base never finishes more work than its machines had time for" (seed: Int) {
+  world = worlds.stormy(seed)
+  var done = List<(Int, Int)>()  // when each step ended, and how long it takes
+  for id, finished in run(world, seed).base.finished_steps {
+    for each in finished {
+      done.push((each.at, world.setup.chains[id].steps[each.step].base_time))
+    }
+  }
+
+  first = world.setup.chains.map(each => each.collected).min() else panic("there are five chains")
+  for (until, _) in done {
+    minutes = done.sum(((at, length)) => if at <= until { length } else { 0 })
+    expect minutes <= world.setup.base_machines * (until - first)
   }
 }
 
