@@ -41,7 +41,14 @@ Sizes and rates are in bytes, so `8Gb` and `8Mb/s` are refused. Percentages are 
 
 - **Talking.** While a window is open, each node sends one frame a minute, with its progress, its receipts and as much data as fits beside the reserve ([node](src/node.stet), [upload](src/upload.stet)). After five silent minutes it treats the rest of the window as lost, until it hears something ([contact](src/contact.stet)).
 - **Planning.** A plan is a split: the base runs the steps before it, and the mainland the rest. At each review ([NOTES.md](NOTES.md) says when), the base estimates every split from the work and bytes that are left, its own speed and what the mainland last reported ([planner](src/planner.stet), [forecast](src/forecast.stet), [plan](src/plan.stet)). The earliest deadline gets the machines and the link first.
+- **Spare work.** A base machine that no plan needs runs a chain's next step anyway, past its split, in case the link stays down ([machines](src/machines.stet), [job](src/job.stet)). What it has done counts at the next review, and a result that it finishes for readers at the base is published at once.
 - **Publishing.** Only the readers' site may publish, and it takes the first copy that it computes or receives. So the sites needn't agree on anything in an outage ([ledger](src/ledger.stet)).
+
+## Limits
+
+- Bulk data needs a realistic deadline. A chain keeps its place even if it can't be on time, so it holds up everything behind it.
+- A backlog of thousands of chains makes a run slow and its report long, since every waiting chain is reviewed each time, and any gain changes its plan.
+- A frame's news always costs 1 kB, which is too little for hundreds of waiting chains. A real link would have less room for data than the report shows.
 
 ## What's proved, and what's tested
 
@@ -53,11 +60,15 @@ Sizes and rates are in bytes, so `8Gb` and `8Mb/s` are refused. Percentages are 
 | One result | In any run, the two sites have published at most one result for a chain between them, and only at its readers' site. A node never takes one back, and the readers' ledger accepts the first copy that it's offered. | That every result gets there once the trouble is over. |
 | Resuming | A transfer marks as confirmed just the bytes in the receipts that it's given, never forgets them, and never sends them again. Asked for a piece, it gives one as long as any byte is neither confirmed nor awaited. | That receipts are true and reach the right transfer, that a transfer outlives a change of plan, and that lost bytes are sent again. |
 | Whole inputs | Given a piece of a chain's data, a site records just those bytes, and takes the data up only once it has recorded every byte. | That each piece goes to the right chain, and that each step waits for its input and takes at least its running time. |
+| Sharing machines | The chains that are picked to run in a minute are no more than the site's machines, and none is picked twice. Planned work never waits for spare work, each kind goes in the order that it's given, and no machine is left over while a chain has either. | Which chains have planned or spare work, that they're given in order of deadline, and that just the picked ones run. |
 
 Reading scenarios and writing the report are otherwise only tested. The proofs don't show that a run ends without a panic: arithmetic and indexes that aren't proved safe are checked at run time.
 
 [The simulation's tests](src/simulation.tests) have:
-- Stories that were worked out by hand. Each reason for a review changes a plan in one of them.
+- Stories that were worked out by hand. Each reason for a review changes a plan in one of them. Most of those in which the base takes work back run twice: with its machine idle, and with no machine to spare.
 - Random worlds in which estimates have to come true to the minute: calm ones, and ones where slow machines and a lost window have changed the plans.
 - Stormy worlds in which, whenever the base has heard from the mainland, an extra review must change no plan.
-- Stormy worlds with a tap on the link. An [audit](src/audit.tests) checks the rules from outside. A [plain base](src/shadow.tests) works out when reviews are due and both figures of every change of plan, and a [plain mainland](src/mainland_shadow.tests) checks what the base is told. They share no code with the nodes, but they do follow the same rules.
+- Stormy worlds in which a base with a machine for each chain never keeps its own readers waiting for longer than their steps take there.
+- Stormy worlds with a tap on the link. An [audit](src/audit.tests) checks the rules from outside. A [plain base](src/shadow.tests) works out when reviews are due, both figures of every change of plan and when each step ends, and a [plain mainland](src/mainland_shadow.tests) checks what the base is told. They share no code with the nodes, but they do follow the same rules.
+
+[The tests of spare work](src/spare_work.tests) check six whole reports.

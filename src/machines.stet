@@ -34,7 +34,6 @@ pub fn share(jobs: [Job], count: MachineCount) -> List<Size> {
 
   var running = List<Size>()
   for index, each in jobs {
-    invariant has_no_repeats(running)
     invariant every at: Size { running.has(at) == (at < index and jobs[at].wants_machine()) }
 
     if running.size == count { return running }
@@ -42,7 +41,6 @@ pub fn share(jobs: [Job], count: MachineCount) -> List<Size> {
   }
 
   for index, each in jobs {
-    invariant has_no_repeats(running)
     invariant every at: Size {
       running.has(at)
         == (at < jobs.size
