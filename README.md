@@ -68,7 +68,7 @@ Reading scenarios and writing the report are otherwise only tested. The proofs d
 - Stories that were worked out by hand. Each reason for a review changes a plan in one of them. Most of those in which the base takes work back run twice: with its machine idle, and with no machine to spare.
 - Random worlds in which estimates have to come true to the minute: calm ones, and ones where slow machines and a lost window have changed the plans.
 - Stormy worlds in which, whenever the base has heard from the mainland, an extra review must change no plan.
-- Stormy worlds in which a base with a machine for each chain never keeps its own readers waiting for longer than their steps take there.
+- Stormy worlds in which a base with a full-speed machine for each chain never keeps its own readers waiting for longer than their steps take there.
 - Stormy worlds with a tap on the link. An [audit](src/audit.tests) checks the rules from outside. A [plain base](src/shadow.tests) works out when reviews are due, both figures of every change of plan and when each step ends, and a [plain mainland](src/mainland_shadow.tests) checks what the base is told. They share no code with the nodes, but they do follow the same rules.
 
 [The tests of spare work](src/spare_work.tests) check six whole reports.
