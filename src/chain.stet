@@ -3,7 +3,9 @@ import ./units { ByteCount, Minutes }
 
 pub type Site = base | mainland
 
-// A chain's position in order of deadline, so that a lower id is more urgent.
+pub type Priority = high | normal | low
+
+// A chain's position in order of priority, then deadline, then the file. A lower id is more urgent.
 pub type ChainId = Size
 
 // The data after this many steps. Stage 0 is the raw dataset, and the last stage is the result.
@@ -17,7 +19,9 @@ pub data Chain {
   size: ByteCount,
   readers: Site,
   due: Minutes,  // counted from `collected`
+  priority: Priority = :normal,
   steps: List<Step> = [],
+  line_index: Size = 0,  // which of the file's chain lines describes it
 }
 
 pub fn Site.other(self) -> Site {

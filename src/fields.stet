@@ -1,5 +1,5 @@
 // The `key=value` pairs on one line of a scenario.
-import ./chain { Site }
+import ./chain { Priority, Site }
 import ./scenario { MachineCount }
 import ./units { ByteCount, BytesPerSecond, Minutes, Percent }
 
@@ -61,6 +61,10 @@ pub fn Fields.percent(edit self, key: Str) -> Percent {
 
 pub fn Fields.site(edit self, key: Str) -> Site {
   @value(key, "base or mainland", text => Site.from_name(text))
+}
+
+pub fn Fields.priority(edit self, key: Str) -> Priority {
+  @value(key, "high, normal or low", text => Priority.from_name(text))
 }
 
 pub fn Fields.machines(edit self, key: Str) -> MachineCount {

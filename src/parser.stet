@@ -42,7 +42,7 @@ pub fn parse(text: Str) -> Scenario {
     fail BadLine { number: parser.chain_lines[empty.name], message: "this chain has no steps" }
   }
 
-  chains.sort_by(each => each.deadline())
+  chains.sort_by(each => (Int(each.priority), each.deadline()))
   parser.scenario
 }
 
@@ -99,13 +99,17 @@ fn Parser.add_window(edit self, edit pairs: Fields) {
 fn Parser.add_chain(edit self, number: Int, name: Str, edit pairs: Fields) {
   demand(not @chain_lines.has(name), "there is already a chain named {name}")
   @chain_lines[name] = number
-  @scenario.setup.chains.push(Chain {
+  var described = Chain {
     name,
     collected: pairs.time("at"),
     size: pairs.bytes("size"),
     readers: pairs.site("readers"),
     due: pairs.time("due"),
-  })
+    line_index: @scenario.setup.chains.size,
+  }
+
+  if pairs.has("priority") { described.priority = pairs.priority("priority") }
+  @scenario.setup.chains.push(described)
 }
 
 fn Parser.add_step(edit self, name: Str, edit pairs: Fields) {

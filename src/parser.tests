@@ -51,6 +51,18 @@ test "chains are put in order of deadline, and a tie keeps the file's order" {
   expect found.setup.chains.map(each => each.name) == ["first", "also-first", "last"]
 }
 
+test "priority comes before the deadline, and is normal unless it's given" {
+  found = parse("""
+    chain low at=0m size=1B readers=base due=1h priority=low
+    {a_step}chain plain at=0m size=1B readers=base due=3h
+    {a_step}chain tied at=0m size=1B readers=base due=3h priority=normal
+    {a_step}chain sooner at=0m size=1B readers=base due=2h priority=normal
+    {a_step}chain high at=0m size=1B readers=base due=9d priority=high
+    {a_step}
+    """)
+  expect found.setup.chains.map(each => each.name) == ["high", "sooner", "plain", "tied", "low"]
+}
+
 fn complaint(text: Str) -> Text {
   _ = parse(text) catch e { return "{e.number}: {e.message}" }
   "accepted"
@@ -71,6 +83,17 @@ test complaint {
   "noise lost=200%"        => "1: lost=200% should be a whole number from 0% to 100%"
   "chain at=1h"            => "1: a chain needs a name, with no = or control character in it"
   "step"                   => "1: a step needs a name, with no = or control character in it"
+}
+
+// A whole chain, which is collected at 1h and due 20h later.
+fn chain_with(keys: Str, name: Str = "ice") -> Text {
+  "chain {name} at=1h size=4GB readers=base due=20h {keys}\n{a_step}"
+}
+
+fn complaint_about(keys: Str) -> Text { complaint(chain_with(keys)) }
+
+test complaint_about {
+  "priority=urgent" => "1: priority=urgent should be high, normal or low"
 }
 
 test "a loss of half a percent is refused for not being whole" {

@@ -46,9 +46,16 @@ fn show_finish(choice: Choice) -> Text {
   if choice.finish is some(minute) { show_time(minute) } else { "never" }
 }
 
+// The order of STEPS and RESULTS, which takes no notice of priority.
+fn ids_by_deadline(chains: [Chain]) -> List<ChainId> {
+  ids: List<ChainId> = List.filled_by(chains.size, id => id)
+  ids.sorted_by(id => (chains[id].deadline(), chains[id].line_index))
+}
+
 fn steps(run: Simulation) -> Text {
   var rows = List<Row>()
-  for id, subject in run.scenario.setup.chains {
+  for id in ids_by_deadline(run.scenario.setup.chains) {
+    subject = run.scenario.setup.chains[id]
     split = published_split(run, id)
     for index, step in subject.steps {
       var row: Row = [subject.name, step.name]
@@ -119,7 +126,8 @@ fn minutes_down(run: Simulation, pass: Pass) -> Int {
 
 fn results(run: Simulation) -> Text {
   var rows = List<Row>()
-  for id, subject in run.scenario.setup.chains {
+  for id in ids_by_deadline(run.scenario.setup.chains) {
+    subject = run.scenario.setup.chains[id]
     reached = run.publication(id)?.at
     rows.push([
       subject.name,

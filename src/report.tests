@@ -88,3 +88,20 @@ test "a result that arrives just at its deadline is counted as on time" {
 }
 
 expect lines_for("").has("The run ended at 0d 00:00: 0 on time, 0 late, 0 unfinished.")
+
+test "chains with one deadline are planned by priority, and listed in the file's order" {
+  lines = lines_for("""
+    chain wind at=0m size=1MB readers=base due=1h priority=low
+    step mean base=5m mainland=1m output=1kB
+    chain ice at=0m size=1MB readers=base due=1h priority=high
+    step map base=10m mainland=1m output=1kB
+    """)
+  expect lines.filter(line => line.contains("wind") or line.contains("ice")) == [
+    "0d 00:00 ice all at base 0d 00:10",
+    "0d 00:00 wind all at base 0d 00:15",
+    "wind mean 0d 00:15 - base",
+    "ice map 0d 00:10 - base",
+    "wind base 0d 00:00 0d 01:00 0d 00:15 on time",
+    "ice base 0d 00:00 0d 01:00 0d 00:10 on time",
+  ]
+}

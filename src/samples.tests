@@ -2,7 +2,10 @@
 import ./chain { Chain, Site, Stage, Step }
 import ./frame { Progress }
 import ./job { Job }
+import ./parser
 import ./plan { Estimate, Plan }
+import ./report
+import ./simulation
 
 pub fn two_steps(readers: Site) -> Chain {
   steps: List<Step> = [
@@ -22,4 +25,8 @@ pub fn job_at_base(readers: Site, split: Stage) -> Job {
     progress: Progress { stage: 0 },
     plan: Plan(estimates),
   }
+}
+
+pub fn report_for(scenario: Str) -> Text {
+  report.render(simulation.run(parser.parse(scenario), 1)).trim_end()
 }

@@ -276,6 +276,18 @@ test "spare work for mainland readers sends nothing until a review changes the p
   expect ended.all_published() == [Publication { chain: 0, at: 1502, computed_at: :base }]
 }
 
+test "planned work of low priority comes before spare work of high priority" {
+  ended = story("""
+    chain ice at=0m size=59kB readers=base due=1h priority=high
+    step trim base=10m mainland=1m output=1GB
+    step map base=5h mainland=1m output=1kB
+    chain wind at=0m size=1GB readers=base due=1d priority=low
+    step mean base=30m mainland=1m output=1kB
+    """)
+  expect ended.publication(1)?.at == 30
+  expect ended.base.finished_steps[0] == [node.FinishedStep { step: 0, at: 40 }]
+}
+
 test "nothing at all is sent in a window that's wholly reserved" {
   given = parser.parse("""
     run for=2d

@@ -1,11 +1,5 @@
 // Whole reports of runs in which the base does spare work.
-import ./parser
-import ./report
-import ./simulation
-
-fn report_for(scenario: Str) -> Text {
-  report.render(simulation.run(parser.parse(scenario), 1)).trim_end()
-}
+import ./samples { report_for }
 
 test "an idle base finishes a forecast during a long outage" {
   printed = report_for("""
