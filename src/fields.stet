@@ -1,6 +1,7 @@
 // The `key=value` pairs on one line of a scenario.
 import ./chain { Priority, Site }
 import ./scenario { MachineCount }
+import ./series { Times, max_times }
 import ./units { ByteCount, BytesPerSecond, Minutes, Percent }
 
 pub data Mistake { message: Text }
@@ -69,4 +70,8 @@ pub fn Fields.priority(edit self, key: Str) -> Priority {
 
 pub fn Fields.machines(edit self, key: Str) -> MachineCount {
   @value(key, "a whole number, at least 1", text => MachineCount.of(try text.to_int()))
+}
+
+pub fn Fields.times(edit self, key: Str) -> Times {
+  @value(key, "a whole number from 1 to {max_times}", text => Times.of(try text.to_int()))
 }

@@ -38,6 +38,20 @@ test "a size in bits is a mistake" with scenarios {
   })
 }
 
+test "a name that a repeating line makes again is a mistake on that line" with scenarios {
+  scenario = """
+    window at=2h for=3h rate=1MB/s reserved=250kB/s
+    chain ice/2 at=0m size=1GB readers=base due=12h
+      step forecast base=5h mainland=40m output=20MB
+    chain ice at=0m size=1GB readers=base due=12h every=1d times=3
+      step forecast base=5h mainland=40m output=20MB
+    """
+  with_scenario(scenario, () => {
+    stderr = "ship-north: line 4: there is already a chain named ice/2\n"
+    expect run_command("in") == CommandResult { exit_code: 1, stderr }
+  })
+}
+
 test "a missing file or operand exits with 2" with scenarios {
   with_scenario("", () => {
     expect run_command("x")

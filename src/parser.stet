@@ -2,9 +2,10 @@
 import ./chain { Chain, Step }
 import ./fields { Fields, Mistake }
 import ./scenario { Noise, Scenario, Slowdown }
+import ./series { Repeat, Series, max_times }
 import ./timeline { Period }
 import ./timetable { Window }
-import ./units { minutes_per_day }
+import ./units { horizon, minutes_per_day }
 
 pub data BadLine { number: Int, message: Text }
 
@@ -22,7 +23,8 @@ table Keyword | is_named: Bool | may_repeat: Bool {
 type Parser {
   scenario: Scenario = Scenario {},
   seen: Set<Keyword> = Set(),
-  chain_lines: Map<Text, Int> = Map(),  // where each chain was named
+  named_at: Map<Text, Int> = Map(),  // the line of each chain's name, whether written or made
+  total_times: Int = 0,
 }
   claim @scenario.setup.timetable.has_one_window_at_a_time()
 
@@ -38,8 +40,9 @@ pub fn parse(text: Str) -> Scenario {
   }
 
   edit chains = parser.scenario.setup.chains
+  chains = parser.scenario.chain_lines.flat_map(line => line.chains())
   if chains.first_where(each => each.steps.is_empty()) is some(empty) {
-    fail BadLine { number: parser.chain_lines[empty.name], message: "this chain has no steps" }
+    fail BadLine { number: parser.named_at[empty.name], message: "this chain has no steps" }
   }
 
   chains.sort_by(each => (Int(each.priority), each.deadline()))
@@ -97,25 +100,49 @@ fn Parser.add_window(edit self, edit pairs: Fields) {
 }
 
 fn Parser.add_chain(edit self, number: Int, name: Str, edit pairs: Fields) {
-  demand(not @chain_lines.has(name), "there is already a chain named {name}")
-  @chain_lines[name] = number
+  repeat = read_repeat(edit pairs)
+  if repeat is some(given) { @total_times += given.times }
+  demand(@total_times <= max_times, "the file's total of times= can't be above {max_times}")
+
+  names = series.chain_names(name, repeat)
+  for each in names { @use_name(number, each) }
+  if repeat is not none { @use_name(number, name) }
+
+  line = Series { written: read_chain(name, @scenario.chain_lines.size, edit pairs), repeat }
+  last_collection = line.collection(names.size - 1)
+  demand(last_collection <= horizon, "every= and times= put a collection after 3650d")
+  @scenario.chain_lines.push(line)
+}
+
+fn Parser.use_name(edit self, number: Int, name: Str) {
+  demand(not @named_at.has(name), "there is already a chain named {name}")
+  @named_at[name] = number
+}
+
+fn read_repeat(edit pairs: Fields) -> Repeat? {
+  demand(pairs.has("every") == pairs.has("times"), "every= and times= have to be given together")
+  if not pairs.has("every") { return none }
+  Repeat { interval: pairs.length("every"), times: pairs.times("times") }
+}
+
+fn read_chain(name: Str, line_index: Size, edit pairs: Fields) -> Chain {
   var described = Chain {
     name,
     collected: pairs.time("at"),
     size: pairs.bytes("size"),
     readers: pairs.site("readers"),
     due: pairs.time("due"),
-    line_index: @scenario.setup.chains.size,
+    line_index,
   }
 
   if pairs.has("priority") { described.priority = pairs.priority("priority") }
-  @scenario.setup.chains.push(described)
+  described
 }
 
 fn Parser.add_step(edit self, name: Str, edit pairs: Fields) {
-  edit latest = @scenario.setup.chains.last()
+  edit latest = @scenario.chain_lines.last()
     else fail Mistake { message: "a step has to follow its chain" }
-  latest.steps.push(Step {
+  latest.written.steps.push(Step {
     name,
     base_time: pairs.length("base"),
     mainland_time: pairs.length("mainland"),

@@ -93,8 +93,54 @@ fn chain_with(keys: Str, name: Str = "ice") -> Text {
 fn complaint_about(keys: Str) -> Text { complaint(chain_with(keys)) }
 
 test complaint_about {
-  "priority=urgent" => "1: priority=urgent should be high, normal or low"
+  "priority=urgent"          => "1: priority=urgent should be high, normal or low"
+  "every=1d"                 => "1: every= and times= have to be given together"
+  "times=3"                  => "1: every= and times= have to be given together"
+  "every=0m times=1"         => "1: every= should be at least 1m"
+  "every=3649d23h times=2"   => "accepted"
+  "every=3649d23h1m times=2" => "1: every= and times= put a collection after 3650d"
+  "every=3650d times=1"      => "accepted"
 }
+
+test "times= is a whole number from 1 to 100000" {
+  times = each("0", "-1", "1.5", "100001", "9223372036854775808", "")
+  expect complaint_about("every=1m times={times}")
+    == "1: times={times} should be a whole number from 1 to 100000"
+}
+
+test "the line that takes the total of times= above 100000 is refused, and plain lines don't count" {
+  full = chain_with("every=1m times=99999")
+    + chain_with("", "sky")
+    + chain_with("every=1m times=1", "fog")
+  expect complaint(full + chain_with("every=1m times=1", "wind"))
+    == "7: the file's total of times= can't be above 100000"
+}
+
+// Each chain is given as its name and its extra keys.
+fn clash(first: (Str, Str), second: (Str, Str)) -> Text {
+  complaint(chain_with(first.1, first.0) + chain_with(second.1, second.0))
+}
+
+const thrice = "every=1d times=3"
+
+test clash {
+  ("ice/2", ""), ("ice", thrice)     => "3: there is already a chain named ice/2"
+  ("ice", thrice), ("ice/3", "")     => "3: there is already a chain named ice/3"
+  ("ice", thrice), ("ice", thrice)   => "3: there is already a chain named ice/1"
+  ("ice", thrice), ("ice/1", thrice) => "3: there is already a chain named ice/1"
+  ("ice", thrice), ("ice", "")       => "3: there is already a chain named ice"
+  ("ice", ""), ("ice", thrice)       => "3: there is already a chain named ice"
+  ("ice", thrice), ("ice/4", "")     => "accepted"
+  ("ice", thrice), ("ice/01", "")    => "accepted"
+}
+
+test "a repeating line's chains are numbered, and each has the steps and its own deadline" {
+  found = parse(chain_with(thrice) + a_step + chain_with("every=1d times=1", "sky")).setup.chains
+  expect found.map(each => "{each.name} {each.collected} {each.deadline()} {each.steps.size}")
+    == ["ice/1 60 1260 2", "sky/1 60 1260 1", "ice/2 1500 2700 2", "ice/3 2940 4140 2"]
+}
+
+expect complaint(a_window + chain_with(thrice).replace(a_step, "")) == "2: this chain has no steps"
 
 test "a loss of half a percent is refused for not being whole" {
   expect complaint("noise lost=0.5%") == "1: lost=0.5% should be a whole number from 0% to 100%"

@@ -1,5 +1,6 @@
 // A run's input: what the nodes are told in advance, and the trouble that they aren't told of.
 import ./chain { Chain, Site }
+import ./series { Series }
 import ./timeline { Dip, Period, Timeline }
 import ./timetable { Timetable }
 import ./units { Minutes, Percent, minutes_per_day }
@@ -28,6 +29,7 @@ pub data Scenario {
   setup: Setup = Setup {},
   trouble: Trouble = Trouble {},
   time_limit: Minutes = 30 * minutes_per_day,
+  chain_lines: List<Series> = [],  // as the file gives them
 }
 
 pub fn Setup.machines_at(self, site: Site) -> MachineCount {
