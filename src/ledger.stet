@@ -11,17 +11,22 @@ pub type Ledger {
   pub readonly site: Site,
   pub readonly readers: List<Site>,  // indexed by ChainId
   pub readonly entries: List<Publication> = [],
+  by_chain: Map<ChainId, Publication> = Map(),  // a season has too many entries to search
 }
   claim every id: ChainId { @entries.count(entry => entry.chain == id) <= 1 }
   claim every entry in @entries { @readers.get(entry.chain) == @site }
+  claim every entry in @entries { @by_chain.get(entry.chain) == entry }
+  claim every id, entry in @by_chain { entry.chain == id and @entries.has(entry) }
 
 pub fn Ledger.new(site: Site, take readers: List<Site>) -> Ledger { Ledger { site, readers } }
 
 pub fn Ledger.has(self, id: ChainId) -> Bool {
   claim result == (@entries.count(entry => entry.chain == id) > 0)
 
-  @entries.any(entry => entry.chain == id)
+  @by_chain.has(id)
 }
+
+pub fn Ledger.entry_for(self, id: ChainId) -> Publication? { @by_chain.get(id) }
 
 // Returns whether this copy was published.
 pub fn Ledger.offer(edit self, offered: Publication) -> Bool {
@@ -30,6 +35,7 @@ pub fn Ledger.offer(edit self, offered: Publication) -> Bool {
 
   if @readers[offered.chain] != @site or @has(offered.chain) { return false }
   @entries.push(offered)
+  @by_chain[offered.chain] = offered
   true
 }
 

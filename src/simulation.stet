@@ -84,7 +84,7 @@ pub fn Simulation.publication(self, id: ChainId) -> Publication? {
   }
 
   readers = @scenario.setup.chains[id].readers
-  @node_at(readers).ledger.entries.first_where(entry => entry.chain == id)
+  @node_at(readers).ledger.entry_for(id)
 }
 
 fn Simulation.is_finished(self) -> Bool {

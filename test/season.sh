@@ -59,3 +59,13 @@ awk 'BEGIN {
 }' > decade
 timeout 30 "$PROGRAM" decade > out || { echo "a decade failed, or took over 30 s"; exit 1; }
 expect_ending '21900 on time, 0 late, 0 unfinished'
+
+# The most datasets that a file may repeat take a few seconds.
+cat > repeats <<'END'
+run for=3650d
+window at=2h for=6h rate=1MB/s reserved=250kB/s
+chain ice at=0m size=1GB readers=base due=1d every=50m times=100000
+  step model base=10m mainland=10m output=1MB
+END
+timeout 30 "$PROGRAM" repeats > out || { echo "100,000 repeats failed, or took over 30 s"; exit 1; }
+expect_ending '100000 on time, 0 late, 0 unfinished'
