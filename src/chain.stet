@@ -18,7 +18,8 @@ pub data Chain {
   collected: Minutes,  // when the dataset appears at the base
   size: ByteCount,
   readers: Site,
-  due: Minutes,  // counted from `collected`
+  due: Minutes,              // counted from `collected`
+  expires: Minutes? = none,  // counted from `collected`
   priority: Priority = :normal,
   steps: List<Step> = [],
   line_index: Size = 0,  // which of the file's chain lines describes it
@@ -39,6 +40,16 @@ pub fn Step.work_at(self, site: Site) -> Int {
 }
 
 pub fn Chain.deadline(self) -> Int { @collected + @due }
+
+pub fn Chain.expiry(self) -> Int? { @collected + try @expires }
+
+// Whether the sites have dropped the chain by this time.
+pub fn Chain.has_expired(self, now: Minutes) -> Bool { @expiry() is some(expiry) and expiry <= now }
+
+// A result, data or news still counts if it arrives exactly at the expiry.
+pub fn Chain.is_too_late(self, arrival: Minutes) -> Bool {
+  @expiry() is some(expiry) and expiry < arrival
+}
 
 pub fn Chain.last_stage(self) -> Stage { @steps.size }
 

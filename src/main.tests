@@ -52,6 +52,18 @@ test "a name that a repeating line makes again is a mistake on that line" with s
   })
 }
 
+test "an expiry before the deadline is a mistake" with scenarios {
+  scenario = """
+    window at=2h for=3h rate=1MB/s reserved=250kB/s
+    chain ice at=0m size=1GB readers=base due=12h expires=11h59m
+      step forecast base=5h mainland=40m output=20MB
+    """
+  with_scenario(scenario, () => {
+    stderr = "ship-north: line 2: expires= can't be less than due=\n"
+    expect run_command("in") == CommandResult { exit_code: 1, stderr }
+  })
+}
+
 test "a missing file or operand exits with 2" with scenarios {
   with_scenario("", () => {
     expect run_command("x")

@@ -34,8 +34,9 @@ pub data FinishedStep { step: Size, at: Minutes }
 pub type Node {
   pub readonly site: Site,
   setup: Setup,
-  jobs: List<Job> = [],          // the most urgent first
-  closed: Set<ChainId> = Set(),  // known to be published, here or at the other site
+  jobs: List<Job> = [],                // the most urgent first
+  closed: Set<ChainId> = Set(),        // known to be published, here or at the other site
+  next_expiry: Int = Int.max_value(),  // no job expires before this
   contact: Contact = Contact(),
   speed: Percent = full_speed,
   latest: Frame? = none,  // the other site's newest frame
@@ -66,9 +67,12 @@ pub fn Node.collect(edit self, id: ChainId) {
 
 pub fn Node.receive(edit self, now: Minutes, frame: Frame) {
   if @contact.hear(now) { @ask_for_review(:contact_made) }
-  for id in frame.published { @close(id) }
+  for id in frame.published {
+    if not @setup.chains[id].is_too_late(now) { @close(id) }
+  }
+
   for chunk in frame.chunks {
-    if @closed.has(chunk.chain) { continue }
+    if @closed.has(chunk.chain) or @setup.chains[chunk.chain].is_too_late(now) { continue }
     index = @open(chunk.chain)
     had_result = @jobs[index].has_result()
     @jobs[index].receive(chunk.stage, chunk.span)
@@ -109,6 +113,7 @@ fn Node.read_news(edit self, frame: Frame) {
 
 // `speed` is what the node measures its own machines to be doing.
 pub fn Node.begin_minute(edit self, now: Minutes, speed: Percent) {
+  @drop_expired(now)
   if speed != @speed { @ask_for_review(:base_speed) }
   @speed = speed
 
@@ -122,6 +127,13 @@ pub fn Node.begin_minute(edit self, now: Minutes, speed: Percent) {
   }
 
   if @review_reason.take() is some(reason) { @review(now, reason) }
+}
+
+// The estimates foresaw this, so it prompts no review.
+fn Node.drop_expired(edit self, now: Minutes) {
+  if now < @next_expiry { return }
+  @jobs.retain(each => not each.chain.has_expired(now))
+  @next_expiry = @jobs.filter_map(each => each.chain.expiry()).min() else Int.max_value()
 }
 
 // Returns none if the reserve leaves no room even for a header.
@@ -203,6 +215,7 @@ fn Node.open(edit self, id: ChainId) -> Int {
   index = @jobs.partition_point(each => each.id < id)
   if @jobs.get(index)?.id != id {
     @jobs.insert(index, Job { id, chain: @setup.chains[id], site: @site })
+    if @setup.chains[id].expiry() is some(expiry) { @next_expiry = min(@next_expiry, expiry) }
   }
 
   index

@@ -95,3 +95,33 @@ test "a receipt for data that seemed lost prompts a review" {
   base.receive(3, mainland.frame_at(2))
   expect base.review_reason == :late_news
 }
+
+// Chain 0 expires at minute 3.
+fn node_with_expiry(site: Site, readers: Site) -> Node {
+  var setup = node_at(site, readers).setup
+  setup.chains[0].expires = 3
+  Node(site, setup)
+}
+
+test "a chain is dropped at its expiry, with no review" {
+  var base = node_with_expiry(:base, :mainland)
+  base.collect(0)
+  base.begin_minute(0, 100)
+  base.drop_expired(2)
+  expect base.jobs.size == 1
+  base.drop_expired(3)
+  expect base.jobs.is_empty() and base.review_reason is none
+}
+
+test "data that comes after the expiry is ignored, even by a site that never had the chain" {
+  var mainland = node_with_expiry(:mainland, :mainland)
+  mainland.receive(4, whole(each(0..=2)))
+  expect mainland.jobs.is_empty() and mainland.ledger.entries.is_empty()
+}
+
+test "news of a publication prompts a review only if it comes by the expiry" {
+  now = each(3, 4)
+  var base = node_with_expiry(:base, :mainland)
+  base.receive(now, Frame { sent_at: now - 1, speed: 100, published: [0] })
+  expect base.review_reason == if now == 3 { Reason.chain_finished } else { none }
+}

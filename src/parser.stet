@@ -136,6 +136,12 @@ fn read_chain(name: Str, line_index: Size, edit pairs: Fields) -> Chain {
   }
 
   if pairs.has("priority") { described.priority = pairs.priority("priority") }
+  if pairs.has("expires") {
+    expires = pairs.length("expires")
+    demand(expires >= described.due, "expires= can't be less than due=")
+    described.expires = expires
+  }
+
   described
 }
 

@@ -93,6 +93,8 @@ fn chain_with(keys: Str, name: Str = "ice") -> Text {
 fn complaint_about(keys: Str) -> Text { complaint(chain_with(keys)) }
 
 test complaint_about {
+  "expires=20h"              => "accepted"
+  "expires=19h59m"           => "1: expires= can't be less than due="
   "priority=urgent"          => "1: priority=urgent should be high, normal or low"
   "every=1d"                 => "1: every= and times= have to be given together"
   "times=3"                  => "1: every= and times= have to be given together"
@@ -101,6 +103,8 @@ test complaint_about {
   "every=3649d23h1m times=2" => "1: every= and times= put a collection after 3650d"
   "every=3650d times=1"      => "accepted"
 }
+
+expect complaint(a_chain.replace("20h", "0m expires=0m")) == "1: expires= should be at least 1m"
 
 test "times= is a whole number from 1 to 100000" {
   times = each("0", "-1", "1.5", "100001", "9223372036854775808", "")

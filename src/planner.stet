@@ -19,11 +19,13 @@ pub fn review(edit jobs: [Job], take forecast: Forecast, now: Minutes) -> List<D
       decisions.push(decision)
     }
 
+    // A chain holds others up only until it expires, and the forecast ends at the horizon.
+    until = min(each.chain.expiry() else horizon, horizon)
     if leftover_route(each) is some(leftover) {
-      forecast.book(leftover, until: leftover_ends(each, forecast, now) else horizon)
+      forecast.book(leftover, min(leftover_ends(each, forecast, now) else until, until))
     }
 
-    forecast.book(route_for(each, each.goal(), now))
+    forecast.book(route_for(each, each.goal(), now), until)
   }
 
   decisions

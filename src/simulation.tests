@@ -288,6 +288,57 @@ test "planned work of low priority comes before spare work of high priority" {
   expect ended.base.finished_steps[0] == [node.FinishedStep { step: 0, at: 40 }]
 }
 
+test "a result is published exactly at its expiry and no later, however it reaches its readers" {
+  (readers, size, base_time, finish) = each(
+    ("base", "1GB", "10m", 10),
+    ("mainland", "1GB", "10m", 61),
+    ("mainland", "1kB", "5d", 81),
+    ("base", "1kB", "5d", 82),
+  )
+  expires = finish - each(0, 1)
+  var ended = story("""
+    run for=1d
+    chain ice at=0m size={size} readers={readers} due=1m expires={expires}m
+    step map base={base_time} mainland=20m output=1kB
+    """)
+  ended.go_on_for(60)
+  expect ended.publication(0)?.at == if expires == finish { finish } else { none }
+}
+
+test "a chain that can't make it has the link until it expires, as the next one's estimate foresees" {
+  // Ice needs 50 minutes of the link, and gets 30.
+  ended = story("""
+    chain ice at=0m size=2950kB readers=mainland due=1h expires=90m
+    step map base=5d mainland=5m output=1kB
+    chain wind at=0m size=59kB readers=mainland due=1d
+    step mean base=5d mainland=1m output=1kB
+    """)
+  expect ended.plan_changes().map(decision => decision.chosen.finish) == [115, 92]
+  expect ended.all_published() == [Publication { chain: 1, at: 92, computed_at: :mainland }]
+}
+
+test "the mainland drops a published chain at its expiry, without being told" {
+  // The base publishes ice at minute 300. Wind waits for the mainland's machine until 420.
+  ended = story("""
+    machines base=1 mainland=1
+    chain ice at=0m size=59kB readers=base due=7h expires=7h
+    step map base=5h mainland=50m output=1kB
+    chain wind at=70m size=59kB readers=mainland due=2d
+    step mean base=5d mainland=1m output=1kB
+    slowdown site=mainland at=65m for=2d speed=2%
+    """)
+  expect ended.all_published().map(entry => entry.at) == [300, 470]
+  expect ended.plan_changes().last()?.chosen.finish == 470
+}
+
+test "an expiry past the horizon changes nothing" {
+  ended = story("""
+    chain wind at=1d size=1GB readers=base due=1h expires=3650d
+    step mean base=5m mainland=1m output=1kB
+    """)
+  expect ended.publication(0)?.at == 1445
+}
+
 test "nothing at all is sent in a window that's wholly reserved" {
   given = parser.parse("""
     run for=2d
