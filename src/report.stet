@@ -8,6 +8,13 @@ import ./units { Minutes, show_bytes, show_length, show_rate, show_time }
 
 type Row = List<Text>
 
+table Outcome | text: Str {
+  on_time     | "on time"
+  late        | "late"
+  expired     | "expired"
+  unfinished  | "unfinished"
+}
+
 pub fn render(run: Simulation) -> Text {
   [plans(run), steps(run), link(run), results(run), summary(run)].join("\n")
 }
@@ -135,22 +142,32 @@ fn results(run: Simulation) -> Text {
       show_time(subject.collected),
       show_time(subject.deadline()),
       reached.map(minute => show_time(minute)) else "-",
-      verdict(reached, subject.deadline()),
+      verdict(subject, reached, run.now),
     ])
   }
 
   section("RESULTS", ["chain", "readers", "collected", "deadline", "reached readers"], rows)
 }
 
-fn verdict(reached: Minutes?, deadline: Int) -> Text {
-  minute = reached else return "unfinished"
-  if minute <= deadline { "on time" } else { "late by {show_length(minute - deadline)}" }
+fn outcome(subject: Chain, reached: Minutes?, run_end: Minutes) -> Outcome {
+  minute = reached else return if subject.has_expired(run_end) { :expired } else { :unfinished }
+  if minute <= subject.deadline() { :on_time } else { :late }
+}
+
+fn verdict(subject: Chain, reached: Minutes?, run_end: Minutes) -> Text {
+  match (outcome(subject, reached, run_end), reached) {
+    (:late, some(minute)) => "late by {show_length(minute - subject.deadline())}"
+    (other, _) => other.text
+  }
 }
 
 fn summary(run: Simulation) -> Text {
   chains = run.scenario.setup.chains
-  published = run.all_published()
-  on_time = published.count(entry => entry.at <= chains[entry.chain].deadline())
-  "The run ended at {show_time(run.now)}: {on_time} on time, {published.size - on_time} late, "
-    + "{chains.size - published.size} unfinished.\n"
+  outcomes =
+    List.filled_by(chains.size, id => outcome(chains[id], run.publication(id)?.at, run.now))
+  can_expire = chains.any(each => each.expires is not none)
+  counts = Outcome.all
+    .filter(kind => kind != :expired or can_expire)
+    .map(kind => "{outcomes.count(each => each == kind)} {kind.text}")
+  "The run ended at {show_time(run.now)}: {counts.join(", ")}.\n"
 }

@@ -1,4 +1,5 @@
 import ./parser
+import ./samples { two_steps }
 
 // The report's lines, with one space between words.
 fn lines_for(scenario: Str) -> List<Text> {
@@ -7,10 +8,30 @@ fn lines_for(scenario: Str) -> List<Text> {
     .map(line => line.words().list().join(" "))
 }
 
-test verdict {
-  60, 60   => "on time"
-  121, 60  => "late by 1h1m"
-  none, 60 => "unfinished"
+// The deadline is minute 60, and the run ends at 200.
+fn verdict_for(reached: Minutes?, expires: Minutes?) -> Text {
+  verdict(Chain { ..two_steps(:base), due: 60, expires }, reached, 200)
+}
+
+test verdict_for {
+  60, none   => "on time"
+  121, none  => "late by 1h1m"
+  none, none => "unfinished"
+  60, 60     => "on time"
+  121, 121   => "late by 1h1m"
+  none, 200  => "expired"
+  none, 201  => "unfinished"
+}
+
+test "the last line counts the expired, even if there are none, when any chain can expire" {
+  lines = lines_for("""
+    run for=1h
+    chain wind at=0m size=1MB readers=base due=5m
+    step mean base=5m mainland=1m output=1kB
+    chain ice at=1h size=1MB readers=base due=0m expires=1m
+    step map base=5m mainland=1m output=1kB
+    """)
+  expect lines.has("The run ended at 0d 01:00: 1 on time, 0 late, 0 expired, 1 unfinished.")
 }
 
 test "a result with no way to its readers is unfinished, and no copy of its step is used" {

@@ -38,3 +38,75 @@ test "the link goes by priority, even if that makes the earliest deadline late" 
     The run ended at 1d 02:19: 2 on time, 1 late, 0 unfinished.
     """
 }
+
+test "an expired chain keeps its finished steps, and frees its machine" {
+  printed = report_for("""
+    window at=6h for=1h rate=1MB/s reserved=0B/s
+    chain radar at=0m size=500GB readers=base due=2h expires=2h
+      step clean base=30m mainland=1m output=500GB
+      step track base=10h mainland=10m output=1MB
+    chain wind at=0m size=1MB readers=base due=4h
+      step mean base=1h mainland=1m output=1kB
+    """)
+  expect printed == """
+    PLANS
+    time      chain  plan         estimate  old plan's  reviewed because
+    0d 00:00  radar  all at base  0d 10:30
+    0d 00:00  wind   all at base  0d 03:00
+
+    STEPS
+    chain  step   done at base  done on mainland  copy used
+    radar  clean  0d 00:30      -
+    radar  track  -             -
+    wind   mean   0d 03:00      -                 base
+
+    LINK
+    none
+
+    RESULTS
+    chain  readers  collected  deadline  reached readers
+    radar  base     0d 00:00   0d 02:00  -                expired
+    wind   base     0d 00:00   0d 04:00  0d 03:00         on time
+
+    The run ended at 0d 03:00: 1 on time, 0 late, 1 expired, 0 unfinished.
+    """
+}
+
+test "the mainland drops a chain in an outage, and the run ends at the last expiry" {
+  printed = report_for("""
+    machines base=1 mainland=1
+    window at=1h for=1h rate=1MB/s reserved=0B/s
+    chain ice at=0m size=1MB readers=mainland due=2h expires=3h
+      step forecast base=9d mainland=5h output=1MB
+    chain quake at=0m size=1MB readers=mainland due=4h
+      step locate base=9d mainland=30m output=1MB
+    chain sky at=0m size=1MB readers=base due=5h expires=6h
+      step map base=9d mainland=1h output=1MB
+    outage at=1h1m for=5d
+    """)
+  expect printed == """
+    PLANS
+    time      chain  plan           estimate  old plan's  reviewed because
+    0d 00:00  ice    ship raw data  0d 06:01
+    0d 00:00  quake  ship raw data  0d 03:30
+    0d 00:00  sky    ship raw data  1d 01:01
+
+    STEPS
+    chain  step      done at base  done on mainland  copy used
+    ice    forecast  -             -
+    quake  locate    -             0d 03:30          mainland
+    sky    map       -             0d 04:30
+
+    LINK
+    window    length      rate  reserved     our peak   north    south      lost  outage
+    0d 01:00      1h  1.0 MB/s     0 B/s  50.017 kB/s  3.0 MB  60.0 kB  118.0 kB     59m
+
+    RESULTS
+    chain  readers   collected  deadline  reached readers
+    ice    mainland  0d 00:00   0d 02:00  -                expired
+    quake  mainland  0d 00:00   0d 04:00  0d 03:30         on time
+    sky    base      0d 00:00   0d 05:00  -                expired
+
+    The run ended at 0d 06:00: 1 on time, 0 late, 2 expired, 0 unfinished.
+    """
+}

@@ -15,6 +15,7 @@ pub type Simulation {
   pub readonly link: Network,
   speeds: Map<Site, Timeline>,
   collections: Map<Minutes, List<ChainId>>,  // the chains whose datasets appear in each minute
+  settled: Size = 0,                         // every chain with a lower id is published or expired
 }
   // The two ledgers are at different sites, and both know where each chain's readers are.
   claim @base.site == :base and @mainland.site == :mainland
@@ -37,7 +38,7 @@ pub type Simulation {
     }
   }
 
-// Runs until every result is published, or the time is up.
+// Runs until every chain is published or expired, or the time is up.
 pub fn run(take given: Scenario, seed: Int) -> Simulation {
   claim result.scenario == old given
 
@@ -87,8 +88,13 @@ pub fn Simulation.publication(self, id: ChainId) -> Publication? {
   @node_at(readers).ledger.entry_for(id)
 }
 
-fn Simulation.is_finished(self) -> Bool {
-  @base.ledger.entries.size + @mainland.ledger.entries.size == @scenario.setup.chains.size
+fn Simulation.is_finished(edit self) -> Bool {
+  while @scenario.setup.chains.get(@settled) is some(next) {
+    if not next.has_expired(@now) and @publication(@settled) is none { return false }
+    @settled += 1
+  }
+
+  true
 }
 
 fn Simulation.tick(edit self) {
