@@ -1,6 +1,6 @@
 // The simulated satellite link. It loses, delays and repeats frames, and meters what's sent.
 import random
-import ./chain { Site }
+import ./chain { ChainId, Site }
 import ./frame { Frame }
 import ./scenario { Noise, Trouble }
 import ./timeline { Timeline }
@@ -30,6 +30,7 @@ pub type Network {
   south: Tally = Tally {},
   history: ProofOnly<List<Transmission>> = proof_only([]),
   pub readonly usage: List<Usage> = [],
+  pub readonly data_sent: Map<ChainId, Int> = Map(),  // both ways, even if it was lost
 }
   // No frame gets onto the link without being counted.
   claim every delivery in @in_flight { @history.has(transmission(delivery.to, delivery.frame)) }
@@ -98,4 +99,8 @@ fn Network.meter(edit self, to: Site, pass: Pass, frame: Frame, is_lost: Bool) {
   traffic.sent += bytes
   if is_lost { traffic.lost += bytes }
   traffic.busiest_minute = max(traffic.busiest_minute, tally.bytes)
+
+  for chunk in frame.chunks {
+    @data_sent.get_or_insert(chunk.chain, 0) += chunk.span.size()
+  }
 }

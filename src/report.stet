@@ -16,13 +16,21 @@ table Outcome | text: Str {
 }
 
 pub fn render(run: Simulation) -> Text {
-  [plans(run), steps(run), link(run), results(run), summary(run)].join("\n")
+  var parts: List<Text> = [plans(run), steps(run), link(run), results(run)]
+  if run.scenario.chain_lines.any(line => line.repeat is not none) { parts.push(totals(run)) }
+  parts.push(summary(run))
+  parts.join("\n")
 }
 
 fn section(title: Str, take heading: Row, take rows: List<Row>, alignments: [Align] = []) -> Text {
   if rows.is_empty() { return "{title}\nnone\n" }
   rows.insert(0, heading)
   "{title}\n{unicode.format_table(rows, alignments)}"
+}
+
+// A section whose columns are aligned to the right, after the first.
+fn figures(title: Str, heading: Row, take rows: List<Row>) -> Text {
+  section(title, heading, rows, [Align.left] + List.filled(heading.size - 1, Align.right))
 }
 
 fn plans(run: Simulation) -> Text {
@@ -119,7 +127,7 @@ fn link(run: Simulation) -> Text {
   heading: Row = [
     "window", "length", "rate", "reserved", "our peak", "north", "south", "lost", "outage",
   ]
-  section("LINK", heading, rows, [Align.left] + List.filled(8, Align.right))
+  figures("LINK", heading, rows)
 }
 
 fn minutes_down(run: Simulation, pass: Pass) -> Int {
@@ -159,6 +167,38 @@ fn verdict(subject: Chain, reached: Minutes?, run_end: Minutes) -> Text {
     (:late, some(minute)) => "late by {show_length(minute - subject.deadline())}"
     (other, _) => other.text
   }
+}
+
+// What became of one line's chains.
+data Total { outcomes: List<Outcome> = [], waits: List<Int> = [], sent: Int = 0 }
+
+fn totals_by_line(run: Simulation) -> List<Total> {
+  var by_line = List.filled(run.scenario.chain_lines.size, Total {})
+  for id, subject in run.scenario.setup.chains {
+    edit total = by_line[subject.line_index]
+    reached = run.publication(id)?.at
+    total.outcomes.push(outcome(subject, reached, run.now))
+    if reached is some(minute) { total.waits.push(minute - subject.collected) }
+    if run.link.data_sent.get(id) is some(bytes) { total.sent += bytes }
+  }
+
+  by_line
+}
+
+fn totals(run: Simulation) -> Text {
+  var rows = List<Row>()
+  for index, total in totals_by_line(run) {
+    var row: Row = [run.scenario.chain_lines[index].written.name, "{total.outcomes.size}"]
+    for kind in Outcome.all { row.push("{total.outcomes.count(each => each == kind)}") }
+    row.push(total.waits.max().map(minutes => show_length(minutes)) else "-")
+    row.push(show_bytes(total.sent))
+    rows.push(row)
+  }
+
+  heading: Row = [
+    "chain", "datasets", "on time", "late", "expired", "unfinished", "longest wait", "sent",
+  ]
+  figures("TOTALS", heading, rows)
 }
 
 fn summary(run: Simulation) -> Text {
