@@ -25,7 +25,8 @@ pub type Audit {
   setup: Setup,
   arrivals: Map<Item, List<Arrival>> = Map(),
   receipts: Map<Item, Set<Span>> = Map(),  // what the site has been told that the other one has
-  pub readonly usage: List<Usage> = [],    // what the link's own meter should say
+  pub readonly usage: List<Usage> = [],  // what the link's own meter should say
+  pub readonly data_sent: Map<Size, Int> = Map(),  // and what it should say for each chain
 }
 
 pub fn Audit.new(take setup: Setup) -> Audit { Audit { setup } }
@@ -36,7 +37,11 @@ pub fn Audit.watch(edit self, tap: Tap) {
   )
   for to in Site.all { @check_reserve(tap, to) }
   for delivery in tap.sent {
-    for chunk in delivery.frame.chunks { @check_is_needed(delivery.to.other(), chunk) }
+    for chunk in delivery.frame.chunks {
+      expect model.is_wanted(@setup.chains[chunk.chain], tap.minute)
+      @check_is_needed(delivery.to.other(), chunk)
+      @data_sent.get_or_insert(chunk.chain, 0) += chunk.span.end - chunk.span.start
+    }
   }
 
   for delivery in tap.arrived { @record(delivery) }
@@ -108,6 +113,17 @@ pub fn Audit.check_inputs(self, checked: Node) {
   for entry in checked.ledger.entries {
     expect checked.site == @setup.chains[entry.chain].readers
     expect @held(checked, entry.chain, @setup.chains[entry.chain].steps.size, entry.at)
+  }
+}
+
+// No step ended, and no result was published, after its chain's expiry.
+pub fn Audit.check_expiries(self, checked: Node) {
+  for id, finished in checked.finished_steps {
+    expect finished.all(each => model.is_wanted(@setup.chains[id], each.at - 1))
+  }
+
+  for entry in checked.ledger.entries {
+    expect model.is_wanted(@setup.chains[entry.chain], entry.at - 1)
   }
 }
 

@@ -29,6 +29,11 @@ pub fn MainlandShadow.new(take world: Scenario) -> MainlandShadow {
 }
 
 pub fn MainlandShadow.follow(edit self, tap: Tap) {
+  for id, described in @world.setup.chains {
+    if model.is_wanted(described, tap.minute) { continue }
+    @chains[id] = Held { is_published: @chains[id].is_published }
+  }
+
   if tap.sent.first_where(each => each.to == :base) is some(sent) { @check_news(sent.frame) }
   @work(tap.minute)
   for delivery in tap.arrived {
@@ -73,6 +78,7 @@ fn MainlandShadow.work(edit self, minute: Minutes) {
 fn MainlandShadow.receive(edit self, now: Minutes, delivered: Frame) {
   for id in delivered.published { @chains[id].is_published = true }
   for chunk in delivered.chunks {
+    if not model.is_wanted(@world.setup.chains[chunk.chain], now - 1) { continue }
     edit held = @chains[chunk.chain]
     if held.is_published { continue }
     held.arrived.get_or_insert(chunk.stage, []).push(chunk.span)

@@ -58,6 +58,12 @@ pub fn speed_at(trouble: Trouble, site: Site, minute: Int) -> Int {
     else 100
 }
 
+// Whether the sites still serve a chain during this minute, and hear of it as the minute ends.
+pub fn is_wanted(subject: Chain, minute: Int) -> Bool {
+  expires = subject.expires else return true
+  minute - subject.collected < expires
+}
+
 pub fn size_at(subject: Chain, stage: Int) -> Int {
   subject.steps[..stage].last()?.output else subject.size
 }

@@ -67,6 +67,7 @@ fn Shadow.look_around(edit self, now: Int) {
     @reasons.add(:new_dataset)
   }
 
+  @chains.retain(known => model.is_wanted(known.chain, now))
   speed = model.speed_at(@world.trouble, :base, now)
   if replace(edit @base_speed, speed) != speed { @reasons.add(:base_speed) }
 }
@@ -122,11 +123,13 @@ fn Shadow.review(edit self, now: Minutes, reason: Reason) {
 
     @chains[index].split = chosen.split
     plan = options[chosen.split]
+    expiry: Int? = known.chain.expires.map(expires => known.chain.collected + expires)
     if choices[..chosen.split].last_where(each => known.is_shipped(each.split)) is some(earlier) {
-      bookings.book(options[earlier.split], overtaken_at(known, chosen.split, plan, bookings))
+      ends = [overtaken_at(known, chosen.split, plan, bookings), expiry]
+      bookings.book(options[earlier.split], ends.filter_map(end => end).min())
     }
 
-    bookings.book(plan)
+    bookings.book(plan, expiry)
   }
 }
 

@@ -384,6 +384,24 @@ test "in calm weather, chains that start together finish just when was first est
   }
 }
 
+test "in calm weather, expiries are foreseen, and just the estimates that are past them fail" (
+  seed: Int,
+) {
+  var rng = random.new(seed)
+  var setup = worlds.setup(edit rng, 5)
+  for edit each in setup.chains {
+    each = Chain { ..each, collected: 0, due: 0, expires: rng.between(1, 1000) }
+  }
+
+  ended = run(Scenario { setup }, seed)
+  expect ended.base.decisions.size == 5
+  for decision in ended.plan_changes() {
+    finish = decision.chosen.finish else panic("nothing has stopped")
+    is_in_time = model.is_wanted(setup.chains[decision.chain], finish - 1)
+    expect ended.publication(decision.chain)?.at == if is_in_time { finish } else { none }
+  }
+}
+
 fn frames_on(take link: Network) -> List<network.Delivery> { link.deliver(horizon) }
 
 // The link forgets the frames that it loses, so this runs the minute over one that loses none.
@@ -407,9 +425,14 @@ fn Simulation.tapped_tick(edit self) -> Tap {
   }
 }
 
+// A test that calls this runs twice: without expiries, and with them.
+fn either_world(seed: Int) -> Scenario {
+  if each(false, true) { worlds.perishable(seed) } else { worlds.stormy(seed) }
+}
+
 test "every rule holds through outages, slowdowns and noise" (seed: Int) {
   set_time_limit(120s)
-  world = worlds.stormy(seed)
+  world = either_world(seed)
   var running = Simulation(world, seed), audit = Audit(world.setup)
 
   // It goes on for a day after the last result, to give second copies time to turn up.
@@ -420,14 +443,36 @@ test "every rule holds through outages, slowdowns and noise" (seed: Int) {
   }
 
   expect running.link.usage == audit.usage
+  expect running.link.data_sent == audit.data_sent
   audit.check_plans(running.base.decisions)
-  for site in Site.all { audit.check_inputs(running.node_at(site)) }
-  expect running.all_published().map(entry => entry.chain).sorted() == [0, 1, 2, 3, 4]
+  for site in Site.all {
+    audit.check_inputs(running.node_at(site))
+    audit.check_expiries(running.node_at(site))
+  }
+
+  published = running.all_published().map(entry => entry.chain).sorted()
+  expect published
+    == [0, 1, 2, 3, 4].filter(id => world.setup.chains[id].expires is none or published.has(id))
+}
+
+test "a run ends at the last publication, or the last expiry of an unpublished chain" (seed: Int) {
+  world = worlds.perishable(seed)
+  ended = run(world, seed)
+  var last = 0
+  for id, subject in world.setup.chains {
+    if ended.publication(id) is some(published) {
+      last = max(last, published.at)
+    } else {
+      last = max(last, subject.collected + (subject.expires else panic("it never arrived")))
+    }
+  }
+
+  expect ended.now == last
 }
 
 test "in a storm, the base plans, computes and sends just as a plain version does" (seed: Int) {
   set_time_limit(120s)
-  world = worlds.stormy(seed)
+  world = either_world(seed)
   var running = Simulation(world, seed), plain = Shadow(world)
   while running.now < world.time_limit and not running.is_finished() {
     plain.follow(running.tapped_tick())
@@ -469,7 +514,7 @@ test "in a storm, the base never finishes more work than its machines had time f
 
 test "in a storm, the mainland computes and reports just as a plain version does" (seed: Int) {
   set_time_limit(120s)
-  world = worlds.stormy(seed)
+  world = either_world(seed)
   var running = Simulation(world, seed), plain = MainlandShadow(world)
   while running.now < world.time_limit and not running.is_finished() {
     plain.follow(running.tapped_tick())

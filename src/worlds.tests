@@ -2,6 +2,7 @@
 import random { Rng }
 import ./chain { Chain, Site, Step }
 import ./scenario { Noise, Scenario, Setup, Slowdown, Trouble }
+import ./simulation
 import ./timeline { Period }
 import ./timetable { Timetable, Window }
 import ./units { horizon }
@@ -10,6 +11,28 @@ pub fn stormy(seed: Int) -> Scenario {
   var rng = random.new(seed)
   given = setup(edit rng, 5)
   Scenario { setup: given, trouble: trouble(edit rng, given) }
+}
+
+// A stormy world in which most chains can expire. Many do so within minutes of when they'd have
+// been published, since that's when their last data and news are on the link.
+pub fn perishable(seed: Int) -> Scenario {
+  var world = stormy(seed), rng = random.new(seed)
+  for id in 0..world.setup.chains.size {
+    if rng.chance(0.2) { continue }
+    published = simulation.run(world, seed).publication(id) else panic("it has no expiry yet")
+    edit subject = world.setup.chains[id]
+    wait = published.at - subject.collected
+    expires = if rng.chance(0.5) {
+      rng.between(1, 2 * wait)
+    } else {
+      rng.between(max(wait - 3, 1), wait + 3)
+    }
+
+    subject.expires = expires
+    subject.due = min(subject.due, expires)
+  }
+
+  world
 }
 
 pub fn setup(edit rng: Rng, chain_count: Size) -> Setup {
