@@ -331,6 +331,22 @@ test "the mainland drops a published chain at its expiry, without being told" {
   expect ended.plan_changes().last()?.chosen.finish == 470
 }
 
+test "a review after an expiry leaves the chain out, even for the time since the mainland's report" {
+  // NOTES.md asks about this. Wind runs from ice's expiry at minute 240, but snow's estimate has it
+  // running from the report of minute 119.
+  ended = story("""
+    machines base=1 mainland=1
+    chain ice at=0m size=59kB readers=mainland due=4h expires=4h
+    step map base=9d mainland=5h output=1kB
+    chain wind at=0m size=59kB readers=mainland due=2d
+    step mean base=9d mainland=1d output=1kB
+    chain snow at=5h size=59kB readers=mainland due=2d
+    step sum base=9d mainland=1m output=1kB
+    """)
+  expect ended.plan_changes().map(decision => decision.chosen.finish) == [361, 1680, 1560]
+  expect ended.all_published().map(entry => entry.at) == [1680, 1681]
+}
+
 test "an expiry past the horizon changes nothing" {
   ended = story("""
     chain wind at=1d size=1GB readers=base due=1h expires=3650d
