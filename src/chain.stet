@@ -41,6 +41,11 @@ pub fn Step.work_at(self, site: Site) -> Int {
 
 pub fn Chain.deadline(self) -> Int { @collected + @due }
 
+// Whether the result is still worth having at this time.
+pub spec fn Chain.lasts_until(self, time: Int) -> Bool {
+  if @expires is some(expires) { time <= @collected + expires }
+}
+
 pub fn Chain.expiry(self) -> Int? { @collected + try @expires }
 
 // Whether the sites have dropped the chain by this time.

@@ -33,7 +33,7 @@ pub data FinishedStep { step: Size, at: Minutes }
 
 pub type Node {
   pub readonly site: Site,
-  setup: Setup,
+  pub readonly setup: Setup,
   jobs: List<Job> = [],                // the most urgent first
   closed: Set<ChainId> = Set(),        // known to be published, here or at the other site
   next_expiry: Int = Int.max_value(),  // no job expires before this
@@ -51,6 +51,20 @@ pub type Node {
     @site == old @site and @ledger.readers == old @ledger.readers
   }
   claim every method { @ledger.entries.starts_with(old @ledger.entries) }
+
+  // No result is published after its expiry.
+  claim every entry in @ledger.entries {
+    entry.chain < @setup.chains.size and @setup.chains[entry.chain].lasts_until(entry.at)
+  }
+
+  claim every each in @jobs {
+    @setup.chains.get(each.id) == each.chain and each.chain.lasts_until(@next_expiry)
+  }
+
+// Whether none of the chains that it could run or send expires before this time.
+pub spec fn Node.jobs_last_until(self, time: Int) -> Bool {
+  every each in @jobs { each.chain.lasts_until(time) }
+}
 
 pub fn Node.new(site: Site, setup: Setup) -> Node {
   Node { site, setup, ledger: Ledger(site, setup.chains.map(each => each.readers)) }
@@ -113,6 +127,8 @@ fn Node.read_news(edit self, frame: Frame) {
 
 // `speed` is what the node measures its own machines to be doing.
 pub fn Node.begin_minute(edit self, now: Minutes, speed: Percent) {
+  claim @jobs_last_until(now + 1)
+
   @drop_expired(now)
   if speed != @speed { @ask_for_review(:base_speed) }
   @speed = speed
@@ -131,6 +147,8 @@ pub fn Node.begin_minute(edit self, now: Minutes, speed: Percent) {
 
 // The estimates foresaw this, so it prompts no review.
 fn Node.drop_expired(edit self, now: Minutes) {
+  claim @jobs == (old @jobs).filter(each => each.chain.lasts_until(now + 1))
+
   if now < @next_expiry { return }
   @jobs.retain(each => not each.chain.has_expired(now))
   @next_expiry = @jobs.filter_map(each => each.chain.expiry()).min() else Int.max_value()
@@ -138,10 +156,17 @@ fn Node.drop_expired(edit self, now: Minutes) {
 
 // Returns none if the reserve leaves no room even for a header.
 pub fn Node.transmit(edit self, now: Minutes, window: Window) -> Frame? {
+  proved require @jobs_last_until(now + 1)
+  claim @jobs_last_until(now + 1)
   claim (result is none) == (window.spare() < header_bytes)
   claim if result is some(sent) { sent.sent_at == now }
   claim if result is some(sent) {
     header_bytes + sent.chunks.sum(chunk => chunk.span.size()) <= window.spare()
+  }
+
+  // None of an expired chain's data is sent.
+  claim if result is some(sent) {
+    every chunk in sent.chunks { @setup.chains[chunk.chain].lasts_until(now + 1) }
   }
 
   if window.spare() < header_bytes { return none }
@@ -157,6 +182,9 @@ pub fn Node.transmit(edit self, now: Minutes, window: Window) -> Frame? {
 
 fn fill(edit jobs: [Job], room: Size, now: Minutes) -> List<Chunk> {
   claim result.sum(chunk => chunk.span.size()) <= room
+  claim every chunk in result {
+    any each in old jobs { each.id == chunk.chain }
+  }
 
   var chunks = List<Chunk>(), left: Int = room
   for edit each in jobs {
@@ -179,6 +207,9 @@ fn Node.news_of_publications(self) -> List<ChainId> {
 
 // Runs the machines for the minute that ends at `until`.
 pub fn Node.work(edit self, until: Minutes) {
+  // No machine time is spent on an expired chain.
+  proved require @jobs_last_until(until)
+
   var results = List<ChainId>()
   for index in machines.share(@jobs, @setup.machines_at(@site)) {
     edit each = @jobs[index]
@@ -222,6 +253,8 @@ fn Node.open(edit self, id: ChainId) -> Int {
 }
 
 fn Node.offer(edit self, id: ChainId, now: Minutes, computed_at: Site) {
+  proved require id < @setup.chains.size and @setup.chains[id].lasts_until(now)
+
   if not @ledger.offer(Publication { chain: id, at: now, computed_at }) { return }
 
   // If the base has sent any of the data, it keeps the job until the mainland drops its own.

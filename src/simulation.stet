@@ -21,6 +21,7 @@ pub type Simulation {
   claim @base.site == :base and @mainland.site == :mainland
   claim @base.ledger.readers == @scenario.setup.chains.map(each => each.readers)
   claim @mainland.ledger.readers == @base.ledger.readers
+  claim @base.setup == @scenario.setup and @mainland.setup == @scenario.setup
 
   // In every minute, all that's sent each way fits in an open window beside its reserve.
   claim every to: Site, minute: Int {
@@ -74,6 +75,9 @@ pub fn Simulation.all_published(self) -> List<Publication> {
     // The claims on Simulation make its ledgers the pair that this lemma needs.
     ledger.one_result_in_all(@base.ledger, @mainland.ledger, id)
   }
+
+  // None was published after its expiry.
+  claim every entry in result { @scenario.setup.chains[entry.chain].lasts_until(entry.at) }
 
   @base.ledger.entries + @mainland.ledger.entries
 }
