@@ -69,3 +69,14 @@ chain ice at=0m size=1GB readers=base due=1d every=50m times=100000
 END
 timeout 30 "$PROGRAM" repeats > out || { echo "100,000 repeats failed, or took over 30 s"; exit 1; }
 expect_ending '100000 on time, 0 late, 0 unfinished'
+
+# So does an outage in which all of them expire, since no backlog builds up.
+cat > expiring <<'END'
+run for=3650d
+window at=2h for=6h rate=1MB/s reserved=250kB/s
+chain ice at=0m size=1GB readers=mainland due=1h expires=3h every=50m times=100000
+  step model base=10m mainland=10m output=1MB
+outage at=0m for=3650d
+END
+timeout 30 "$PROGRAM" expiring > out || { echo "100,000 expiries failed, or took over 30 s"; exit 1; }
+expect_ending 'ended at 3472d 07:30: 0 on time, 0 late, 100000 expired, 0 unfinished'
