@@ -14,7 +14,7 @@ It prints each plan and why it changed, where each step ran, each window's traff
     0d 01:00  sea-ice    ship after calibrate  0d 03:13
     0d 03:05  sea-ice    all at base           0d 07:30  0d 14:02    the window was lost
 
-The same scenario and seed always give the same run. The exit code is 0 even if results were late, 1 for a mistake in the scenario, 2 for a wrong command line or a file that can't be read, and 3 if output was lost.
+The same scenario and seed always give the same run. The exit code is 0 even if results were late or expired, 1 for a mistake in the scenario, 2 for a wrong command line or a file that can't be read, and 3 if output was lost.
 
 ## Writing a scenario
 
@@ -30,24 +30,34 @@ The same scenario and seed always give the same run. The exit code is 0 even if 
       step calibrate base=1h mainland=5m  output=1.4GB  # the running time at each site
       step forecast  base=5h mainland=40m output=20MB
 
+    # This line stands for 30 chains, fog/1 to fog/30, which are collected a day apart.
+    chain fog at=0m size=200MB readers=base due=6h every=1d times=30 priority=high expires=1d
+      step forecast base=8h mainland=20m output=1MB
+
     # Trouble, which the nodes aren't told of.
     outage at=3h for=5h
     slowdown site=base at=17h for=1d speed=20%
     noise lost=2% late=1% repeated=1%  # the chance for each frame; any may be left out
+
+A chain line has four optional keys:
+- `every=` and `times=` go together, and a file's `times=` may add up to 100000. Each chain counts `due=` and `expires=` from its own collection. The report gains TOTALS, which gives each chain line's outcomes, its longest wait and the data that was sent for it.
+- `priority=` is high, normal or low, and is normal by default.
+- `expires=` says when the result becomes worthless, and can't be less than `due=`. Both sites drop the chain then, even in an outage.
 
 Sizes and rates are in bytes, so `8Gb` and `8Mb/s` are refused. Percentages are whole numbers. Times are whole minutes, counted from the start of the run, and the report's `1d 02:30` is a scenario's `1d2h30m`. So that the totals fit in 64 bits, times go up to 3650d, sizes to 1PB and rates to 10GB/s.
 
 ## How the nodes work
 
 - **Talking.** While a window is open, each node sends one frame a minute, with its progress, its receipts and as much data as fits beside the reserve ([node](src/node.stet), [upload](src/upload.stet)). After five silent minutes it treats the rest of the window as lost, until it hears something ([contact](src/contact.stet)).
-- **Planning.** A plan is a split: the base runs the steps before it, and the mainland the rest. At each review ([NOTES.md](NOTES.md) says when), the base estimates every split from the work and bytes that are left, its own speed and what the mainland last reported ([planner](src/planner.stet), [forecast](src/forecast.stet), [plan](src/plan.stet)). The earliest deadline gets the machines and the link first.
+- **Planning.** A plan is a split: the base runs the steps before it, and the mainland the rest. At each review ([NOTES.md](NOTES.md) says when), the base estimates every split from the work and bytes that are left, its own speed and what the mainland last reported ([planner](src/planner.stet), [forecast](src/forecast.stet), [plan](src/plan.stet)). The highest priority gets the machines and the link first, and within it the earliest deadline.
 - **Spare work.** A base machine that no plan needs runs a chain's next step anyway, past its split, in case the link stays down ([machines](src/machines.stet), [job](src/job.stet)). What it has done counts at the next review, and a result that it finishes for readers at the base is published at once.
 - **Publishing.** Only the readers' site may publish, and it takes the first copy that it computes or receives. So the sites needn't agree on anything in an outage ([ledger](src/ledger.stet)).
 
 ## Limits
 
-- Bulk data needs a realistic deadline. A chain keeps its place even if it can't be on time, so it holds up everything behind it.
-- A backlog of thousands of chains makes a run slow and its report long, since every waiting chain is reviewed each time, and any gain changes its plan.
+- Bulk data needs a low priority or a realistic deadline. A chain keeps its place even if it can't be on time, so it holds up everything behind it.
+- A chain is served as usual until it expires, even if it can't make it. So on an overloaded link or machine, one chain after another may be partly served and then expire.
+- A backlog of thousands of chains makes a run slow and its report long, since every waiting chain is reviewed each time, and any gain changes its plan. One repeating line can cause that. 100,000 datasets take a second or two if none waits, half a minute if 150 are always waiting, and over a minute if 600 are.
 - A frame's news always costs 1 kB, which is too little for hundreds of waiting chains. A real link would have less room for data than the report shows.
 
 ## What's proved, and what's tested
@@ -57,18 +67,19 @@ Sizes and rates are in bytes, so `8Gb` and `8Mb/s` are refused. Percentages are 
 | The reserve | In every minute of any run, all that's sent each way, with headers and lost frames, fits in an open window beside its whole reserve. A scenario that's accepted never has two windows open at once. | The link's figures in the report, such as "our peak". |
 | Changing a plan | When a chain is reviewed, its plan changes only to a split with a strictly sooner estimate, and no split has a sooner one than the plan that it's left with. The old plan and the new are estimated from the same state. | The estimates themselves, when reviews happen, and that nothing but a review changes a plan. |
 | Bytes already sent | A transfer's count of what's left leaves out each confirmed or awaited byte exactly once, provided that no receipt names bytes past its end. | That the estimates use that count, and when a byte stops being awaited. |
-| One result | In any run, the two sites have published at most one result for a chain between them, and only at its readers' site. A node never takes one back, and the readers' ledger accepts the first copy that it's offered. | That every result gets there once the trouble is over. |
+| One result | In any run, the two sites have published at most one result for a chain between them, and only at its readers' site. A node never takes one back, and the readers' ledger accepts the first copy that it's offered. | That every result that hasn't expired gets there once the trouble is over. |
 | Resuming | A transfer marks as confirmed just the bytes in the receipts that it's given, never forgets them, and never sends them again. Asked for a piece, it gives one as long as any byte is neither confirmed nor awaited. | That receipts are true and reach the right transfer, that a transfer outlives a change of plan, and that lost bytes are sent again. |
 | Whole inputs | Given a piece of a chain's data, a site records just those bytes, and takes the data up only once it has recorded every byte. | That each piece goes to the right chain, and that each step waits for its input and takes at least its running time. |
-| Sharing machines | The chains that are picked to run in a minute are no more than the site's machines, and none is picked twice. Planned work never waits for spare work, each kind goes in the order that it's given, and no machine is left over while a chain has either. | Which chains have planned or spare work, that they're given in order of deadline, and that just the picked ones run. |
+| Sharing machines | The chains that are picked to run in a minute are no more than the site's machines, and none is picked twice. Planned work never waits for spare work, each kind goes in the order that it's given, and no machine is left over while a chain has either. | Which chains have planned or spare work, that they're given in order of priority and deadline, and that just the picked ones run. |
+| Expiry | In any run, no result is published after its expiry. From that time, neither site has the chain among those that it runs, or puts its data in a frame. Dropping the expired chains drops no other. | That a result is published if it arrives exactly at its expiry, that later news is ignored, that estimates foresee an expiry, and when the run ends. |
 
-Reading scenarios and writing the report are otherwise only tested. The proofs don't show that a run ends without a panic: arithmetic and indexes that aren't proved safe are checked at run time.
+Reading scenarios, including repeats, and writing the report are otherwise only tested. The proofs don't show that a run ends without a panic: arithmetic and indexes that aren't proved safe are checked at run time.
 
 [The simulation's tests](src/simulation.tests) have:
 - Stories that were worked out by hand. Each reason for a review changes a plan in one of them. Most of those in which the base takes work back run twice: with its machine idle, and with no machine to spare.
-- Random worlds in which estimates have to come true to the minute: calm ones, and ones where slow machines and a lost window have changed the plans.
+- Random worlds in which estimates have to come true to the minute: calm ones, with and without expiries, and ones where slow machines and a lost window have changed the plans.
 - Stormy worlds in which, whenever the base has heard from the mainland, an extra review must change no plan.
 - Stormy worlds in which a base with a full-speed machine for each chain never keeps its own readers waiting for longer than their steps take there.
-- Stormy worlds with a tap on the link. An [audit](src/audit.tests) checks the rules from outside. A [plain base](src/shadow.tests) works out when reviews are due, both figures of every change of plan and when each step ends, and a [plain mainland](src/mainland_shadow.tests) checks what the base is told. They share no code with the nodes, but they do follow the same rules.
+- Stormy worlds with a tap on the link, with and without expiries. An [audit](src/audit.tests) checks the rules from outside. A [plain base](src/shadow.tests) works out when reviews are due, both figures of every change of plan and when each step ends, and a [plain mainland](src/mainland_shadow.tests) checks what the base is told. They share no code with the nodes, but they do follow the same rules.
 
-[The tests of spare work](src/spare_work.tests) check six whole reports.
+[The tests of spare work](src/spare_work.tests) check six whole reports, and so do [those of a season](src/season.tests). [Random files with repeats](src/series.tests) have to give the same report as their chains written out.
