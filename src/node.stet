@@ -79,7 +79,7 @@ pub fn Node.collect(edit self, id: ChainId) {
   @ask_for_review(:new_dataset)
 }
 
-pub fn Node.receive(edit self, now: Minutes, frame: Frame) {
+pub fn Node.receive(edit self, now: Minutes, take frame: Frame) {
   if @contact.hear(now) { @ask_for_review(:contact_made) }
   for id in frame.published {
     if not @setup.chains[id].is_too_late(now) { @close(id) }
@@ -105,9 +105,8 @@ pub fn Node.receive(edit self, now: Minutes, frame: Frame) {
   if @jobs.any(each => each.is_awaiting_result()) { @ask_for_review(:result_coming) }
 }
 
-fn Node.read_news(edit self, frame: Frame) {
+fn Node.read_news(edit self, take frame: Frame) {
   if frame.speed != @peer_speed() { @ask_for_review(:mainland_speed) }
-  @latest = frame
   @jobs.retain(each => each.published_at is none or frame.statuses.has(each.id))
 
   var has_found_data = false, has_lost_data = false
@@ -123,6 +122,7 @@ fn Node.read_news(edit self, frame: Frame) {
 
   if has_found_data { @ask_for_review(:late_news) }
   if has_lost_data { @ask_for_review(:data_lost) }
+  @latest = frame
 }
 
 // `speed` is what the node measures its own machines to be doing.

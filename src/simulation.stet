@@ -127,7 +127,7 @@ fn Simulation.run_nodes(edit self) {
 }
 
 fn Simulation.deliver_frames(edit self) {
-  for delivery in @link.deliver(@now) {
+  for delivery in take @link.deliver(@now) {
     edit receiver = if delivery.to == :base { @base } else { @mainland }
     receiver.receive(@now, delivery.frame)
   }
