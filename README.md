@@ -57,6 +57,7 @@ Sizes and rates are in bytes, so `8Gb` and `8Mb/s` are refused. Percentages are 
 
 - Bulk data needs a low priority or a realistic deadline. A chain keeps its place even if it can't be on time, so it holds up everything behind it.
 - A chain is served as usual until it expires, even if it can't make it. So on an overloaded link or machine, one chain after another may be partly served and then expire.
+- A review after an expiry leaves that chain out altogether, and forgets that others waited behind it on the mainland. Estimates can then be too early until the mainland is next heard.
 - A backlog of thousands of chains makes a run slow and its report long, since every waiting chain is reviewed each time, and any gain changes its plan. One repeating line can cause that. 100,000 datasets take a second or two if none waits, half a minute if 150 are always waiting, and over a minute if 600 are.
 - A frame's news always costs 1 kB, which is too little for hundreds of waiting chains. A real link would have less room for data than the report shows.
 

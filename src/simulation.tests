@@ -332,8 +332,8 @@ test "the mainland drops a published chain at its expiry, without being told" {
 }
 
 test "a review after an expiry leaves the chain out, even for the time since the mainland's report" {
-  // NOTES.md asks about this. Wind runs from ice's expiry at minute 240, but snow's estimate has it
-  // running from the report of minute 119.
+  // README.md gives this limit. Wind runs from ice's expiry at minute 240, but snow's estimate has
+  // it running from the report of minute 119.
   ended = story("""
     machines base=1 mainland=1
     chain ice at=0m size=59kB readers=mainland due=4h expires=4h
