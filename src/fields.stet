@@ -1,6 +1,6 @@
 // The `key=value` pairs on one line of a scenario.
 import ./chain { Priority, Site }
-import ./scenario { MachineCount }
+import ./scenario { Equipment, MachineCount }
 import ./series { Times, max_times }
 import ./units { ByteCount, BytesPerSecond, Minutes, Percent }
 
@@ -62,6 +62,14 @@ pub fn Fields.percent(edit self, key: Str) -> Percent {
 
 pub fn Fields.site(edit self, key: Str) -> Site {
   @value(key, "base or mainland", text => Site.from_name(text))
+}
+
+pub fn Fields.equipment(edit self, key: Str) -> Equipment {
+  @value(key, "base, mainland or link", parse_equipment)
+}
+
+fn parse_equipment(text: Str) -> Equipment? {
+  if text == "link" { :link } else { :machines(try Site.from_name(text)) }
 }
 
 pub fn Fields.priority(edit self, key: Str) -> Priority {

@@ -42,7 +42,7 @@ pub fn MainlandShadow.follow(edit self, tap: Tap) {
 }
 
 fn MainlandShadow.check_news(self, news: Frame) {
-  expect news.speed == model.speed_at(@world.trouble, :mainland, news.sent_at)
+  expect news.speed == model.speed_at(@world.trouble, :machines(:mainland), news.sent_at)
   expect news.published.all(id => @chains[id].is_published)
   for id, held in @chains {
     expect news.statuses.has(id) == (not held.arrived.is_empty() and not held.is_published)
@@ -64,7 +64,7 @@ fn MainlandShadow.work(edit self, minute: Minutes) {
     step = @world.setup.chains[id].steps.get(progress.stage) else continue
     if @chains[id].is_published or busy == @world.setup.mainland_machines { continue }
     busy += 1
-    work = progress.work + model.speed_at(@world.trouble, :mainland, minute)
+    work = progress.work + model.speed_at(@world.trouble, :machines(:mainland), minute)
     if work < 100 * step.mainland_time {
       @chains[id].progress = Progress { stage: progress.stage, work }
     } else {

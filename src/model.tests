@@ -1,6 +1,6 @@
 // Plain answers about a scenario, for the tests. They call none of the program's functions.
-import ./chain { Chain, Site }
-import ./scenario { Setup, Trouble }
+import ./chain { Chain }
+import ./scenario { Equipment, Setup, Trouble }
 import ./spans { Span }
 import ./timetable { Pass }
 
@@ -50,9 +50,10 @@ pub fn room_at(setup: Setup, minute: Int) -> Int {
   (pass.window.rate - pass.window.reserved) * 60 - 1000
 }
 
-pub fn speed_at(trouble: Trouble, site: Site, minute: Int) -> Int {
+pub fn speed_at(trouble: Trouble, equipment: Equipment, minute: Int) -> Int {
   trouble.slowdowns
-      .filter(each => each.site == site and 0 <= minute - each.period.start < each.period.length)
+      .filter(each => each.equipment == equipment)
+      .filter(each => 0 <= minute - each.period.start < each.period.length)
       .map(each => each.speed)
       .min()
     else 100

@@ -49,7 +49,7 @@ pub spec fn Network.load(self, to: Site, minute: Int) -> Int {
 }
 
 pub fn Network.new(trouble: Trouble, seed: Int) -> Network {
-  Network { weather: trouble.link_timeline(), noise: trouble.noise, rng: random.new(seed) }
+  Network { weather: trouble.outage_timeline(), noise: trouble.noise, rng: random.new(seed) }
 }
 
 pub fn Network.is_down(self, minute: Minutes) -> Bool { @weather.level_at(minute) == 0 }

@@ -162,7 +162,7 @@ fn read_period(edit pairs: Fields) -> Period {
 
 fn read_slowdown(edit pairs: Fields) -> Slowdown {
   Slowdown {
-    site: pairs.site("site"),
+    equipment: pairs.equipment("site"),
     period: read_period(edit pairs),
     speed: pairs.percent("speed"),
   }

@@ -32,8 +32,9 @@ test "every kind of line is read" {
   ]
 
   expect found.trouble.outages == [Period { start: 1440, length: 30 }]
-  expect found.trouble.slowdowns
-    == [Slowdown { site: :base, period: Period { start: 300, length: 60 }, speed: 25 }]
+  expect found.trouble.slowdowns == [
+    Slowdown { equipment: :machines(:base), period: Period { start: 300, length: 60 }, speed: 25 },
+  ]
   expect found.trouble.noise == Noise { lost: 5, late: 2, repeated: 1 }
 }
 
@@ -79,10 +80,22 @@ test complaint {
   "run for=90s"            => "1: for=90s should be whole minutes up to 3650d, such as 1d2h30m"
   "run for=1d\nrun for=2d" => "2: there is already a run line"
   "machines base=0"        => "1: base=0 should be a whole number, at least 1"
-  "slowdown site=moon"     => "1: site=moon should be base or mainland"
+  "slowdown site=moon"     => "1: site=moon should be base, mainland or link"
   "noise lost=200%"        => "1: lost=200% should be a whole number from 0% to 100%"
   "chain at=1h"            => "1: a chain needs a name, with no = or control character in it"
   "step"                   => "1: a step needs a name, with no = or control character in it"
+}
+
+test "a slowdown can name the link, and readers can't" {
+  expect parse("slowdown site=link at=2h for=6h speed=40%").trouble.slowdowns
+    == [Slowdown { equipment: :link, period: Period { start: 120, length: 360 }, speed: 40 }]
+  expect complaint("""
+    window at=2h for=3h rate=1MB/s reserved=0B/s
+    slowdown site=link at=0m for=1d speed=50%
+    chain ice at=0m size=3GB readers=link due=12h
+      step forecast base=9d mainland=40m output=20MB
+    """)
+    == "3: readers=link should be base or mainland"
 }
 
 // A whole chain, which is collected at 1h and due 20h later.

@@ -81,6 +81,21 @@ test "a full link of 10 megabits a second isn't shown to eat into its reserve" {
   expect lines.any(line => line.starts_with("0d 00:00 1h 1.25 MB/s 500.0 kB/s 750.0 kB/s "))
 }
 
+test "a window whose speed changes has one row, with the timetable's rate and no outage" {
+  // Ten frames go each way at 75%, none in the next two minutes, and eight at 60%.
+  lines = lines_for("""
+    run for=20m
+    window at=0m for=1h rate=2kB/s reserved=1kB/s
+    chain ice at=0m size=1MB readers=mainland due=1h
+    step map base=5d mainland=1m output=1MB
+    slowdown site=link at=0m for=1h speed=75%
+    slowdown site=link at=10m for=2m speed=0%
+    slowdown site=link at=11m for=1h speed=60%
+    """)
+  expect lines.filter(line => line.contains("B/s"))
+    == ["0d 00:00 1h 2.0 kB/s 1.0 kB/s 500 B/s 396.0 kB 18.0 kB 0 B 0m"]
+}
+
 type Spare = Int where 17 <= it <= 5_000_000_000
 type Reserve = Int where 0 <= it <= 5_000_000_000
 

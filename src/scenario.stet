@@ -14,7 +14,9 @@ pub data Setup {
   chains: List<Chain> = [],  // indexed by ChainId
 }
 
-pub data Slowdown { site: Site, period: Period, speed: Percent }
+pub type Equipment = machines(Site) | link
+
+pub data Slowdown { equipment: Equipment, period: Period, speed: Percent }
 
 // The chance of each mishap, for each frame.
 pub data Noise { lost: Percent = 0, late: Percent = 0, repeated: Percent = 0 }
@@ -40,11 +42,11 @@ pub fn Setup.machines_at(self, site: Site) -> MachineCount {
 }
 
 // The link's level is 0 in an outage.
-pub fn Trouble.link_timeline(self) -> Timeline {
+pub fn Trouble.outage_timeline(self) -> Timeline {
   Timeline(@outages.map(period => Dip { period, level: 0 }))
 }
 
-pub fn Trouble.speed_timeline(self, site: Site) -> Timeline {
-  at_site = @slowdowns.filter(each => each.site == site)
-  Timeline(at_site.map(each => Dip { period: each.period, level: each.speed }))
+pub fn Trouble.speed_timeline(self, equipment: Equipment) -> Timeline {
+  its_own = @slowdowns.filter(each => each.equipment == equipment)
+  Timeline(its_own.map(each => Dip { period: each.period, level: each.speed }))
 }

@@ -68,7 +68,7 @@ fn Shadow.look_around(edit self, now: Int) {
   }
 
   @chains.retain(known => model.is_wanted(known.chain, now))
-  speed = model.speed_at(@world.trouble, :base, now)
+  speed = model.speed_at(@world.trouble, :machines(:base), now)
   if replace(edit @base_speed, speed) != speed { @reasons.add(:base_speed) }
 }
 

@@ -14,6 +14,7 @@ pub type Simulation {
   pub readonly mainland: Node,
   pub readonly link: Network,
   speeds: Map<Site, Timeline>,
+  link_speeds: Timeline,
   collections: Map<Minutes, List<ChainId>>,  // the chains whose datasets appear in each minute
   settled: Size = 0,                         // every chain with a lower id is published or expired
 }
@@ -59,7 +60,8 @@ fn Simulation.new(take given: Scenario, seed: Int) -> Simulation {
     base: Node(:base, given.setup),
     mainland: Node(:mainland, given.setup),
     link: Network(given.trouble, seed),
-    speeds: Map.of(Site.all, site => (site, given.trouble.speed_timeline(site))),
+    speeds: Map.of(Site.all, site => (site, given.trouble.speed_timeline(:machines(site)))),
+    link_speeds: given.trouble.speed_timeline(:link),
     collections,
     scenario: given,
   }
@@ -113,10 +115,12 @@ fn Simulation.run_nodes(edit self) {
   }
 
   scheduled = @scenario.setup.timetable.pass_at(@now)
+  link_speed = @link_speeds.level_at(@now)
   for site in Site.all {
     edit running = if site == :base { @base } else { @mainland }
     running.begin_minute(@now, @speeds[site].level_at(@now))
-    if scheduled is some(pass) and running.transmit(@now, pass.window) is some(frame) {
+    if scheduled is some(pass)
+        and running.transmit(@now, pass.window.at_speed(link_speed)) is some(frame) {
       @link.send(site.other(), frame, pass)
     }
 

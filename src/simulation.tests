@@ -366,6 +366,18 @@ test "nothing at all is sent in a window that's wholly reserved" {
   expect ended.now == 2880 and ended.link.usage.is_empty() and ended.publication(0) is none
 }
 
+test "the whole reserve comes out of a slowed rate, even if that leaves nothing" {
+  (speed, sent) = each((100, 60_000), (75, 30_000), (51, 1200), (50, 0), (49, 0), (0, 0))
+  ended = story("""
+    run for=61m
+    chain ice at=0m size=1MB readers=mainland due=1d
+    step map base=5d mainland=1m output=1MB
+    slowdown site=link at=1h for=1h speed={speed}%
+    """)
+  expect ended.link.usage.sum(usage => usage.north.sent) == sent
+  expect ended.link.usage.is_empty() == (sent == 0)
+}
+
 test "thousands of the largest datasets wait for the link, and none will ever finish" {
   var lines = "run for=1m\n"
   for id in 0..9300 {
@@ -503,7 +515,7 @@ test "whatever the link does, readers at a base with machines to spare wait no l
 ) {
   var world = worlds.stormy(seed)
   world.setup.base_machines = world.setup.chains.size
-  world.trouble.slowdowns.retain(each => each.site == :mainland)
+  world.trouble.slowdowns.retain(each => each.equipment != :machines(:base))
   ended = run(world, seed)
   for id, each in world.setup.chains {
     if each.readers != :base { continue }

@@ -1,5 +1,5 @@
 // The satellite windows, which repeat every day, and how much data they have room for.
-import ./units { BytesPerSecond, Minutes, horizon, minutes_per_day }
+import ./units { BytesPerSecond, Minutes, Percent, horizon, minutes_per_day }
 
 // What a frame costs on the link, apart from the data in it.
 pub const header_bytes = 1000
@@ -17,7 +17,12 @@ pub data Pass { opens: Int, closes: Int, window: Window }
 // The windows don't overlap.
 pub data Timetable { windows: List<Window> = [] }
 
-// The bytes that we may send each way in a minute.
+// The window on a link that runs at this speed. The reserve doesn't shrink with the rate.
+pub fn Window.at_speed(self, speed: Percent) -> Window {
+  Window { ..self, rate: @rate * speed / 100 }
+}
+
+// The bytes that we may send each way in a minute. It's negative if the rate is below the reserve.
 pub fn Window.spare(self) -> Int { (@rate - @reserved) * 60 }
 
 // The data that fits in one minute's frame.

@@ -16,6 +16,12 @@ test "the reserve and the header leave less room for data" {
   expect Window { ..morning, reserved: 140 }.payload() == 0
 }
 
+test "a slowed rate is rounded down to a whole byte a second, and keeps its reserve" {
+  expect morning.at_speed(100) == morning
+  expect morning.at_speed(51) == Window { ..morning, rate: 76 }
+  expect morning.at_speed(10).payload() == 0
+}
+
 test "windows that only touch don't overlap" {
   expect not midnight.overlaps(Window { ..morning, opens: 60 })
   expect midnight.overlaps(Window { ..morning, opens: 59 })

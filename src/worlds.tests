@@ -91,7 +91,7 @@ fn random_chain(edit rng: Rng, id: Int) -> Chain {
 fn trouble(edit rng: Rng, given: Setup) -> Trouble {
   outages = List.filled_by(rng.below(8), _ => random_period(edit rng, given))
   var slowdowns = List.filled_by(rng.below(4), _ => Slowdown {
-    site: random_site(edit rng),
+    equipment: :machines(random_site(edit rng)),
     period: random_period(edit rng, given),
     speed: rng.below(2) * rng.below(100),
   })
@@ -101,7 +101,7 @@ fn trouble(edit rng: Rng, given: Setup) -> Trouble {
   // Chains seldom queue for the mainland's machines unless those are slow for days.
   if rng.chance(0.3) {
     period = Period { start: given.timetable.windows[0].opens, length: 3 * 1440 }
-    slowdowns.push(Slowdown { site: :mainland, period, speed: rng.between(2, 20) })
+    slowdowns.push(Slowdown { equipment: :machines(:mainland), period, speed: rng.between(2, 20) })
   }
 
   Trouble { outages, slowdowns, noise }
@@ -118,7 +118,7 @@ fn random_period(edit rng: Rng, given: Setup) -> Period {
 pub fn setbacks(edit rng: Rng, given: Setup) -> (Trouble, Int) {
   collected = given.chains[0].collected
   slow = Period { start: collected + rng.between(1, 600), length: horizon }
-  slowdown = Slowdown { site: :base, period: slow, speed: rng.between(10, 99) }
+  slowdown = Slowdown { equipment: :machines(:base), period: slow, speed: rng.between(10, 99) }
   window = given.timetable.windows[0]
   day = if window.opens < collected { 1 } else { 0 }
   outage = Period { start: day * 1440 + window.opens, length: window.length }
@@ -138,8 +138,8 @@ pub fn crowded(seed: Int) -> Scenario {
   slow = Period { start: window.opens + rng.below(window.length), length: horizon }
   var setback = Trouble {
     slowdowns: [
-      Slowdown { site: :mainland, period: slow, speed: rng.between(2, 20) },
-      Slowdown { site: :base, period: slow, speed: rng.between(50, 100) },
+      Slowdown { equipment: :machines(:mainland), period: slow, speed: rng.between(2, 20) },
+      Slowdown { equipment: :machines(:base), period: slow, speed: rng.between(50, 100) },
     ],
   }
 
