@@ -1,4 +1,4 @@
-// Estimates when work will finish, if the timetable holds and the machines keep their speeds.
+// Estimates when work will finish, if the timetable holds and the present speeds last.
 //
 // The nodes always serve the most urgent chain first, and pause others for it. So a chain is only
 // held up by more urgent ones, and booking the chains in that order predicts what the nodes will
@@ -16,7 +16,12 @@ pub type Leg = compute(site: Site, work_of_steps: List<Int>) | ship(to: Site, by
 pub data Route { start: Minutes, legs: List<Leg> = [] }
 
 // What the planner believes about the world.
-pub data Outlook { base_speed: Percent, mainland_speed: Percent, link_from: Minutes }
+pub data Outlook {
+  base_speed: Percent,
+  mainland_speed: Percent,
+  link_speed: Percent,
+  link_from: Minutes,
+}
 
 type Resource = machines(Site) | link_to(Site)
 
@@ -36,10 +41,10 @@ pub fn Forecast.new(setup: Setup, outlook: Outlook) -> Forecast {
     calendars[:link_to(site)] = Calendar(1)
   }
 
-  Forecast { timetable: setup.timetable, outlook, calendars }
+  Forecast { timetable: setup.timetable.at_speed(outlook.link_speed), outlook, calendars }
 }
 
-// Returns none if the route needs machines that have stopped, or would end after the horizon.
+// Returns none if the route needs something that has stopped, or would end after the horizon.
 pub fn Forecast.finish_of(self, route: Route) -> Minutes? { @follow(route).0 }
 
 // When the other site would hear news that's ready to go at this minute.

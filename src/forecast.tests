@@ -8,7 +8,7 @@ const a_setup = Setup {
   timetable: Timetable { windows: [Window { opens: 100, length: 10, rate: 150, reserved: 50 }] },
 }
 
-const calm = Outlook { base_speed: 100, mainland_speed: 100, link_from: 0 }
+const calm = Outlook { base_speed: 100, mainland_speed: 100, link_speed: 100, link_from: 0 }
 
 fn route(take legs: List<Leg>) -> Route { Route { start: 0, legs } }
 
@@ -27,6 +27,22 @@ test "a slow machine rounds each step up to a minute, and a stopped one never fi
   work = route([:compute(:base, [100, 100])])
   expect Forecast(a_setup, Outlook { ..calm, base_speed: 30 }).finish_of(work) == 8
   expect Forecast(a_setup, Outlook { ..calm, base_speed: 0 }).finish_of(work) is none
+}
+
+// When this much data would have crossed a link that keeps this speed.
+fn shipped_by(link_speed: Percent, bytes: Int) -> Minutes? {
+  Forecast(a_setup, Outlook { ..calm, link_speed }).finish_of(route([:ship(:base, bytes)]))
+}
+
+// A minute has room for 500 bytes at 50%, 20 at 45%, and not even a header at 44%.
+test shipped_by {
+  50, 5000    => 110
+  50, 5501    => 1542
+  45, 730_000 => 5_254_670  // as the last window before the horizon closes
+  45, 730_001 => none
+  44, 1       => none
+  0, 1        => none
+  0, 0        => 0
 }
 
 test "nothing is shipped in a window that's lost" {

@@ -19,6 +19,7 @@ pub table Reason | text: Str {
   window_lost    | "the window was lost"
   base_speed     | "the base changed speed"
   mainland_speed | "the mainland changed speed"
+  link_speed     | "the link changed speed"
   new_dataset    | "a dataset was collected"
   contact_made   | "contact was made"
   data_lost      | "data was lost on the link"
@@ -39,6 +40,7 @@ pub type Node {
   next_expiry: Int = Int.max_value(),  // no job expires before this
   contact: Contact = Contact(),
   speed: Percent = full_speed,
+  link_speed: Percent = full_speed,
   latest: Frame? = none,  // the other site's newest frame
   review_reason: Reason? = none,
   pub readonly ledger: Ledger,
@@ -125,13 +127,15 @@ fn Node.read_news(edit self, take frame: Frame) {
   @latest = frame
 }
 
-// `speed` is what the node measures its own machines to be doing.
-pub fn Node.begin_minute(edit self, now: Minutes, speed: Percent) {
+// The speeds are what the node measures its own machines and the link to be doing.
+pub fn Node.begin_minute(edit self, now: Minutes, speed: Percent, link_speed: Percent) {
   claim @jobs_last_until(now + 1)
 
   @drop_expired(now)
   if speed != @speed { @ask_for_review(:base_speed) }
   @speed = speed
+  if link_speed != @link_speed { @ask_for_review(:link_speed) }
+  @link_speed = link_speed
 
   match @contact.advance(now, @setup.timetable.pass_at(now)) {
     some(:lost(pass)) => {
@@ -154,7 +158,7 @@ fn Node.drop_expired(edit self, now: Minutes) {
   @next_expiry = @jobs.filter_map(each => each.chain.expiry()).min() else Int.max_value()
 }
 
-// Returns none if the reserve leaves no room even for a header.
+// `window` has the present rate. Returns none if the reserve leaves no room even for a header.
 pub fn Node.transmit(edit self, now: Minutes, window: Window) -> Frame? {
   proved require @jobs_last_until(now + 1)
   claim @jobs_last_until(now + 1)
@@ -233,6 +237,7 @@ fn Node.review(edit self, now: Minutes, reason: Reason) {
   outlook = Outlook {
     base_speed: @speed,
     mainland_speed: @peer_speed(),
+    link_speed: @link_speed,
     link_from: @contact.usable_from(now),
   }
 

@@ -23,7 +23,7 @@ test "the most urgent chain gets the link, and only what isn't reserved" {
   var base = node_at(:base, :mainland)
   base.collect(1)
   base.collect(0)
-  base.begin_minute(0, 0)
+  base.begin_minute(0, 0, 100)
   expect base.frame_at(0).chunks
     == [Chunk { chain: 0, stage: 0, span: Span { start: 0, end: 5000 } }]
   expect base.transmit(1, Window { ..a_window, reserved: 134 }) is none
@@ -61,7 +61,7 @@ test "a late frame doesn't replace newer news" {
 test "the base keeps a published chain's job, unlisted, until the mainland has dropped its own" {
   var base = node_at(:base, :base), mainland = node_at(:mainland, :base)
   base.collect(0)
-  base.begin_minute(0, 0)
+  base.begin_minute(0, 0, 100)
   mainland.receive(1, base.frame_at(0))
   base.offer(0, 1, :base)
   base.receive(2, mainland.frame_at(1))
@@ -87,13 +87,22 @@ expect reason_after([1, 3]) == :late_news
 test "a receipt for data that seemed lost prompts a review" {
   var base = node_at(:base, :base), mainland = node_at(:mainland, :base)
   base.collect(0)
-  base.begin_minute(0, 0)
+  base.begin_minute(0, 0, 100)
   delayed = base.frame_at(0)
   base.receive(2, mainland.frame_at(1))
-  base.begin_minute(2, 0)
+  base.begin_minute(2, 0, 100)
   mainland.receive(2, delayed)
   base.receive(3, mainland.frame_at(2))
   expect base.review_reason == :late_news
+}
+
+test "the link's speed ranks after the mainland's as a reason, and before a new dataset" {
+  (speed, reason) = each((50, Reason.mainland_speed), (100, Reason.link_speed))
+  var base = node_at(:base, :base)
+  base.collect(0)
+  base.receive(1, Frame { sent_at: 0, speed })
+  base.begin_minute(1, 100, 50)
+  expect base.decisions.map(logged => logged.reason) == [reason]
 }
 
 // Chain 0 expires at minute 3.
@@ -106,7 +115,7 @@ fn node_with_expiry(site: Site, readers: Site) -> Node {
 test "a chain is dropped at its expiry, with no review" {
   var base = node_with_expiry(:base, :mainland)
   base.collect(0)
-  base.begin_minute(0, 100)
+  base.begin_minute(0, 100, 100)
   base.drop_expired(2)
   expect base.jobs.size == 1
   base.drop_expired(3)

@@ -9,7 +9,7 @@ import ./timetable { Timetable, Window }
 fn forecast_with(base_speed: units.Percent) -> Forecast {
   window = Window { opens: 0, length: 1440, rate: 100, reserved: 0 }
   setup = Setup { timetable: Timetable { windows: [window] } }
-  Forecast(setup, Outlook { base_speed, mainland_speed: 100, link_from: 0 })
+  Forecast(setup, Outlook { base_speed, mainland_speed: 100, link_speed: 100, link_from: 0 })
 }
 
 test "the bytes already sent can be what keeps a plan" {

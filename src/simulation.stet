@@ -118,7 +118,7 @@ fn Simulation.run_nodes(edit self) {
   link_speed = @link_speeds.level_at(@now)
   for site in Site.all {
     edit running = if site == :base { @base } else { @mainland }
-    running.begin_minute(@now, @speeds[site].level_at(@now))
+    running.begin_minute(@now, @speeds[site].level_at(@now), link_speed)
     if scheduled is some(pass)
         and running.transmit(@now, pass.window.at_speed(link_speed)) is some(frame) {
       @link.send(site.other(), frame, pass)

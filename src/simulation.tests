@@ -378,6 +378,18 @@ test "the whole reserve comes out of a slowed rate, even if that leaves nothing"
   expect ended.link.usage.is_empty() == (sent == 0)
 }
 
+test "a stopped link loses the window by its silence, and the transfer resumes once there's contact" {
+  // It needs 30 minutes of the link. 20 come before the stop, and 10 from minute 91.
+  ended = story("""
+    chain ice at=0m size=1770kB readers=base due=1d
+    step map base=5h mainland=5m output=1kB
+    slowdown site=link at=80m for=10m speed={each(0, 50)}%
+    """)
+  expect ended.choices() == [(0, :new_dataset, 0), (80, :link_speed, 1), (91, :contact_made, 0)]
+  expect ended.all_published() == [Publication { chain: 0, at: 107, computed_at: :mainland }]
+  expect ended.link.data_sent[0] == 1_771_000
+}
+
 test "thousands of the largest datasets wait for the link, and none will ever finish" {
   var lines = "run for=1m\n"
   for id in 0..9300 {

@@ -57,6 +57,10 @@ fn Window.minutes_before(self, minute: Minutes) -> Int {
   elapsed / minutes_per_day * @length + min(elapsed % minutes_per_day, @length)
 }
 
+pub fn Timetable.at_speed(self, speed: Percent) -> Timetable {
+  Timetable { windows: @windows.map(window => window.at_speed(speed)) }
+}
+
 pub fn Timetable.pass_at(self, minute: Minutes) -> Pass? {
   claim if result is some(pass) { @windows.has(pass.window) and pass.window.is_open_at(minute) }
   claim if result is none {
