@@ -4,7 +4,7 @@ import ./frame { Chunk }
 import ./model
 import ./network { Delivery, Usage }
 import ./node { LoggedDecision, Node }
-import ./scenario { Setup }
+import ./scenario { Setup, Trouble }
 import ./spans { Span }
 import ./timetable { Pass }
 import ./units { Minutes, horizon }
@@ -23,13 +23,14 @@ data Arrival { at: Int, span: Span }
 
 pub type Audit {
   setup: Setup,
+  trouble: Trouble,
   arrivals: Map<Item, List<Arrival>> = Map(),
   receipts: Map<Item, Set<Span>> = Map(),  // what the site has been told that the other one has
   pub readonly usage: List<Usage> = [],  // what the link's own meter should say
   pub readonly data_sent: Map<Size, Int> = Map(),  // and what it should say for each chain
 }
 
-pub fn Audit.new(take setup: Setup) -> Audit { Audit { setup } }
+pub fn Audit.new(take setup: Setup, take trouble: Trouble) -> Audit { Audit { setup, trouble } }
 
 pub fn Audit.watch(edit self, tap: Tap) {
   expect tap.carried.all(
@@ -47,15 +48,20 @@ pub fn Audit.watch(edit self, tap: Tap) {
   for delivery in tap.arrived { @record(delivery) }
 }
 
-// A window is open, and has room for all of the minute's frames beside its reserve.
+// A window is open, and has room for all of the minute's frames beside its reserve, at the link's
+// present speed. A site is silent only if there's no room for a header.
 fn Audit.check_reserve(edit self, tap: Tap, to: Site) {
   bytes = tap.sent
     .filter(each => each.to == to)
     .sum(each => 1000 + each.frame.chunks.sum(chunk => chunk.span.end - chunk.span.start))
-  if bytes == 0 { return }
+  speed = model.speed_at(@trouble, :link, tap.minute)
+  if bytes == 0 {
+    expect model.room_at(model.slowed(@setup, speed), tap.minute) == 0
+    return
+  }
 
   pass = model.pass_at(@setup, tap.minute) else panic("a frame was sent with no window open")
-  expect bytes + 60 * pass.window.reserved <= 60 * pass.window.rate
+  expect 100 * (bytes.ceil_div(60) + pass.window.reserved) <= speed * pass.window.rate
   @meter(pass, to, bytes, not tap.carried.any(each => each.to == to))
 }
 

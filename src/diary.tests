@@ -1,5 +1,5 @@
 // A plain version of the forecast. It walks through the minutes, and writes down what each is
-// booked for. It's for the random worlds, which have windows and end long before the horizon.
+// booked for. It's for the random worlds, whose transfers end long before the horizon or never.
 import ./chain { Site }
 import ./model
 import ./scenario { Setup }
@@ -31,10 +31,15 @@ pub fn Diary.book(edit self, agenda: Agenda, until: Int? = none) {
 }
 
 // When a frame has first crossed the link, from this minute on.
-pub fn Diary.next_frame(self, from: Int) -> Int {
+pub fn Diary.next_frame(self, from: Int) -> Int? {
+  if @is_link_stopped() { return none }
   var minute = max(from, @link_from)
-  while model.pass_at(@setup, minute) is none { minute += 1 }
+  while model.room_at(@setup, minute) == 0 { minute += 1 }
   minute + 1
+}
+
+fn Diary.is_link_stopped(self) -> Bool {
+  @setup.timetable.windows.all(window => model.room_at(@setup, window.opens) == 0)
 }
 
 fn Diary.walk(self, agenda: Agenda) -> (Minutes?, List<(Slot, Int)>) {
@@ -46,6 +51,7 @@ fn Diary.walk(self, agenda: Agenda) -> (Minutes?, List<(Slot, Int)>) {
       :forever => return (none, taken)
     }
 
+    if is_link and needed > 0 and @is_link_stopped() { return (none, taken) }
     var left = needed
     while left > 0 {
       capacity = if is_link {

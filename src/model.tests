@@ -47,7 +47,16 @@ pub fn pass_at(setup: Setup, minute: Int) -> Pass? {
 // The data that can be sent each way in this minute.
 pub fn room_at(setup: Setup, minute: Int) -> Int {
   pass = pass_at(setup, minute) else return 0
-  (pass.window.rate - pass.window.reserved) * 60 - 1000
+  max((pass.window.rate - pass.window.reserved) * 60 - 1000, 0)
+}
+
+// The setup whose timetable gives the rates of a link at this speed.
+pub fn slowed(take setup: Setup, percent: Int) -> Setup {
+  for edit window in setup.timetable.windows {
+    window.rate = (percent * window.rate).floor_div(100)
+  }
+
+  setup
 }
 
 pub fn speed_at(trouble: Trouble, equipment: Equipment, minute: Int) -> Int {

@@ -1,6 +1,6 @@
-// A plain version of the base, which follows it through a run. From the frames on the link and its
-// own machines' speed, it works out when a review is due, every estimate, what to send and what to
-// compute. It calls none of the program's functions, and never looks inside a node.
+// A plain version of the base, which follows it through a run. From the frames on the link and the
+// speeds that it measures, it works out when a review is due, every estimate, what to send and what
+// to compute. It calls none of the program's functions, and never looks inside a node.
 import ./audit { Tap }
 import ./chain { Chain, Site }
 import ./diary { Agenda, Diary, Task }
@@ -35,6 +35,7 @@ pub type Shadow {
   reasons: Set<Reason> = Set(),
   base_speed: Int = 100,
   mainland_speed: Int = 100,
+  link_speed: Int = 100,
   newest_frame: Int = -1,
   heard_at: Int? = none,  // in this window
   is_window_lost: Bool = false,
@@ -70,6 +71,8 @@ fn Shadow.look_around(edit self, now: Int) {
   @chains.retain(known => model.is_wanted(known.chain, now))
   speed = model.speed_at(@world.trouble, :machines(:base), now)
   if replace(edit @base_speed, speed) != speed { @reasons.add(:base_speed) }
+  link_speed = model.speed_at(@world.trouble, :link, now)
+  if replace(edit @link_speed, link_speed) != link_speed { @reasons.add(:link_speed) }
 }
 
 // Judges the window that was open in the minute that has just ended.
@@ -96,7 +99,7 @@ fn Shadow.review(edit self, now: Minutes, reason: Reason) {
     now
   }
 
-  var bookings = Diary(@world.setup, link_from)
+  var bookings = Diary(model.slowed(@world.setup, @link_speed), link_from)
   for index in 0..@chains.size {
     known = copy @chains[index]
     last = known.chain.steps.size
@@ -185,7 +188,8 @@ fn Shadow.computing(self, subject: Chain, site: Site, from: Progress, until: Int
 
 // The real base has to fill its frame with the most urgent data that is ready and still unsent.
 fn Shadow.check_sent(edit self, sent: Frame) {
-  var room = if @is_window_lost { 0 } else { model.room_at(@world.setup, sent.sent_at) }
+  present = model.slowed(@world.setup, @link_speed)
+  var room = if @is_window_lost { 0 } else { model.room_at(present, sent.sent_at) }
   expect sent.chunks.all(
     chunk => @chains.any(known => known.id == chunk.chain and known.split == chunk.stage)
   )

@@ -6,9 +6,10 @@ import ./mainland_shadow { MainlandShadow }
 import ./model
 import ./parser
 import ./planner
-import ./scenario { Trouble }
+import ./scenario { Slowdown, Trouble }
 import ./shadow { Shadow }
-import ./units { horizon }
+import ./timeline { Period }
+import ./units { Percent, horizon }
 import ./worlds
 
 // The window is open from minute 60 to 120, and carries 59 kB of data a minute.
@@ -465,15 +466,20 @@ fn Simulation.tapped_tick(edit self) -> Tap {
   }
 }
 
-// A test that calls this runs twice: without expiries, and with them.
+// A test that calls this runs twice: with the link at full speed, and with it slowing down.
+fn either_link(take world: Scenario, seed: Int) -> Scenario {
+  if each(false, true) { worlds.iced(world, seed) } else { world }
+}
+
+// A test that calls this runs on either link, without expiries and with them.
 fn either_world(seed: Int) -> Scenario {
-  if each(false, true) { worlds.perishable(seed) } else { worlds.stormy(seed) }
+  either_link(if each(false, true) { worlds.perishable(seed) } else { worlds.stormy(seed) }, seed)
 }
 
 test "every rule holds through outages, slowdowns and noise" (seed: Int) {
   set_time_limit(120s)
   world = either_world(seed)
-  var running = Simulation(world, seed), audit = Audit(world.setup)
+  var running = Simulation(world, seed), audit = Audit(world.setup, world.trouble)
 
   // It goes on for a day after the last result, to give second copies time to turn up.
   var minutes_left = 1440
@@ -525,7 +531,7 @@ test "in a storm, the base plans, computes and sends just as a plain version doe
 test "whatever the link does, readers at a base with machines to spare wait no longer than it takes" (
   seed: Int,
 ) {
-  var world = worlds.stormy(seed)
+  var world = either_link(worlds.stormy(seed), seed)
   world.setup.base_machines = world.setup.chains.size
   world.trouble.slowdowns.retain(each => each.equipment != :machines(:base))
   ended = run(world, seed)
@@ -583,6 +589,44 @@ test "a plan that's changed after the last surprise finishes just when it was es
   expect changes >= 50
 }
 
+test "an estimate that's made once the link has slowed for good comes true, even if it's never" {
+  set_time_limit(120s)
+  var changes = 0
+  for seed in 0..2000 {
+    var rng = random.new(seed)
+    setup = worlds.setup(edit rng, 1)
+    period = Period {
+      start: max(setup.chains[0].collected + rng.between(-60, 240), 0),
+      length: horizon,
+    }
+
+    speed = worlds.random_link_speed(edit rng, setup.timetable)
+    trouble = Trouble { slowdowns: [Slowdown { equipment: :link, period, speed }] }
+    ended = run(Scenario { setup, trouble }, seed)
+    for logged in ended.base.decisions {
+      if logged.at < period.start { continue }
+      expect (seed, ended.publication(0)?.at) == (seed, logged.decision.chosen.finish)
+      if logged.decision.dropped is not none { changes += 1 }
+    }
+  }
+
+  expect changes >= 50
+}
+
+test "in a storm, a link that's always slow is like a timetable with lower rates" (
+  seed: Int,
+  speed: Percent,
+) {
+  var world = Scenario { ..worlds.stormy(seed), time_limit: 5 * 1440 }
+  plain = run(Scenario { ..world, setup: model.slowed(world.setup, speed) }, seed)
+  period = Period { start: 0, length: horizon }
+  world.trouble.slowdowns.push(Slowdown { equipment: :link, period, speed })
+  ended = run(world, seed)
+  expect ended.plan_changes() == plain.plan_changes()
+  expect ended.all_published() == plain.all_published()
+  expect ended.link.data_sent == plain.link.data_sent
+}
+
 test "among other chains too, an estimate that's made after the last surprise comes true" {
   set_time_limit(120s)
   for seed in 0..1000 {
@@ -599,8 +643,10 @@ test "among other chains too, an estimate that's made after the last surprise co
 // Collecting one more dataset, which is the least urgent, forces a review and holds nothing up.
 test "once it has heard from the mainland, the base has no plan that a review would change" {
   set_time_limit(120s)
+  is_iced = each(false, true)
   for seed in 0..1000 {
     var world = worlds.stormy(seed)
+    if is_iced { world = worlds.iced(world, seed) }
     world.setup.chains.push(Chain { ..world.setup.chains[4], collected: horizon })
     var running = Simulation(world, seed), has_heard = false
     while running.now < world.time_limit and running.all_published().size < 5 {

@@ -5,7 +5,7 @@ import ./scenario { Noise, Scenario, Setup, Slowdown, Trouble }
 import ./simulation
 import ./timeline { Period }
 import ./timetable { Timetable, Window }
-import ./units { horizon }
+import ./units { Percent, horizon }
 
 pub fn stormy(seed: Int) -> Scenario {
   var rng = random.new(seed)
@@ -33,6 +33,30 @@ pub fn perishable(seed: Int) -> Scenario {
   }
 
   world
+}
+
+// The same world, in which the link also slows down or stops a few times.
+pub fn iced(take world: Scenario, seed: Int) -> Scenario {
+  var rng = random.new(~seed)
+  for _ in 0..rng.between(1, 6) {
+    var period = random_period(edit rng, world.setup)
+    if rng.chance(0.5) { period.start = rng.below(1440) }
+    speed = random_link_speed(edit rng, world.setup.timetable)
+    world.trouble.slowdowns.push(Slowdown { equipment: :link, period, speed })
+  }
+
+  world
+}
+
+// It may leave a window no room, but never just a trickle, since the plain forecast would have to
+// walk through years of minutes. forecast.tests has that case.
+pub fn random_link_speed(edit rng: Rng, given: Timetable) -> Percent {
+  loop {
+    speed = if rng.chance(0.1) { 0 } else { rng.between(1, 100) }
+    if not given.windows.any(each => 0 < each.rate * speed / 100 - each.reserved < 100) {
+      return speed
+    }
+  }
 }
 
 pub fn setup(edit rng: Rng, chain_count: Size) -> Setup {
