@@ -56,7 +56,7 @@ pub fn Network.is_down(self, minute: Minutes) -> Bool { @weather.level_at(minute
 
 // Unless something goes wrong, the frame arrives as the next minute begins.
 pub fn Network.send(edit self, to: Site, frame: Frame, pass: Pass) {
-  // Beside any frame, its minute has room for all of the base's other communications.
+  // Any frame fits beside the reserve at the timetable's rate. Simulation's claims cover slowdowns.
   proved require header_bytes
       + frame.chunks.sum(chunk => chunk.span.size())
       + 60 * pass.window.reserved

@@ -46,7 +46,20 @@ pub fn Trouble.outage_timeline(self) -> Timeline {
   Timeline(@outages.map(period => Dip { period, level: 0 }))
 }
 
+pub spec fn Slowdown.slows(self, equipment: Equipment, minute: Int) -> Bool {
+  @equipment == equipment and @period.covers(minute)
+}
+
+// Whether these speeds are never above that of a slowdown that's in force.
+pub spec fn Trouble.is_heeded_by(self, speeds: Timeline, equipment: Equipment) -> Bool {
+  every slowdown in @slowdowns, minute: Minutes {
+    if slowdown.slows(equipment, minute) { speeds.level_at(minute) <= slowdown.speed }
+  }
+}
+
 pub fn Trouble.speed_timeline(self, equipment: Equipment) -> Timeline {
+  claim @is_heeded_by(result, equipment)
+
   its_own = @slowdowns.filter(each => each.equipment == equipment)
   Timeline(its_own.map(each => Dip { period: each.period, level: each.speed }))
 }

@@ -26,8 +26,17 @@ pub type Simulation {
 
   // In every minute, all that's sent each way fits in an open window beside its reserve.
   claim every to: Site, minute: Int {
-    @scenario.setup.timetable.has_room(minute, @link.load(to, minute))
+    @scenario.setup.timetable.has_room(minute, @link.load(to, minute), 100)
   }
+
+  // It does so at the speed of each link slowdown that's in force, and so at the worst of them.
+  claim every slowdown in @scenario.trouble.slowdowns, to: Site, minute: Minutes {
+    if slowdown.slows(:link, minute) {
+      @scenario.setup.timetable.has_room(minute, @link.load(to, minute), slowdown.speed)
+    }
+  }
+
+  claim @scenario.trouble.is_heeded_by(@link_speeds, :link)
 
   // A frame is counted in the minute that it's sent in, and in no earlier or later one.
   claim every to: Site, minute: Int {

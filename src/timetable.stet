@@ -36,10 +36,11 @@ pub spec fn Timetable.has_one_window_at_a_time(self) -> Bool {
   every minute: Minutes { @windows.count(window => window.is_open_at(minute)) <= 1 }
 }
 
-// Whether these bytes can go one way in this minute, and leave the whole reserve free.
-pub spec fn Timetable.has_room(self, minute: Int, bytes: Int) -> Bool {
+// Whether these bytes can go one way in this minute at this speed, and leave the whole reserve
+// free.
+pub spec fn Timetable.has_room(self, minute: Int, bytes: Int, speed: Percent) -> Bool {
   bytes == 0 or any window in @windows {
-    window.is_open_at(minute) and bytes + 60 * window.reserved <= 60 * window.rate
+    window.is_open_at(minute) and bytes + 60 * window.reserved <= 60 * (window.rate * speed / 100)
   }
 }
 
