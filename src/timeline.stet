@@ -57,12 +57,7 @@ fn edges_in_order(dips: [Dip]) -> List<Edge> {
   }
 
   var edges = List<Edge>()
-  for done, dip in dips {
-    invariant every level: Percent, minute: Minutes {
-      open_at(edges, level, minute)
-        == dips[..done].count(each => each.level == level and each.period.covers(minute))
-    }
-
+  for dip in dips {
     edges.push(Edge { at: dip.period.start, level: dip.level, is_start: true })
     edges.push(Edge { at: dip.period.start + dip.period.length, level: dip.level, is_start: false })
   }

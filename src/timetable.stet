@@ -19,6 +19,8 @@ pub data Timetable { windows: List<Window> = [] }
 
 // The window on a link that runs at this speed. The reserve doesn't shrink with the rate.
 pub fn Window.at_speed(self, speed: Percent) -> Window {
+  claim result.rate <= @rate
+
   Window { ..self, rate: @rate * speed / 100 }
 }
 
