@@ -61,6 +61,7 @@ fn Window.minutes_before(self, minute: Minutes) -> Int {
 }
 
 pub fn Timetable.at_speed(self, speed: Percent) -> Timetable {
+  if speed == 100 { return self }  // Every review calls this, and a plain copy is quicker.
   Timetable { windows: @windows.map(window => window.at_speed(speed)) }
 }
 
