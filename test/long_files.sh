@@ -17,3 +17,4 @@ check() {
 check chains 'chain cAT at=ATm size=1B readers=base due=1h\nstep only base=1m mainland=1m output=1B'
 check outages 'outage at=ATm for=10m'
 check slowdowns 'slowdown site=base at=ATm for=10m speed=50%'
+check 'link slowdowns' 'slowdown site=link at=ATm for=10m speed=50%'

@@ -80,3 +80,15 @@ outage at=0m for=3650d
 END
 timeout 30 "$PROGRAM" expiring > out || { echo "100,000 expiries failed, or took over 30 s"; exit 1; }
 expect_ending 'ended at 3472d 07:30: 0 on time, 0 late, 100000 expired, 0 unfinished'
+
+# The fastest link, at its lowest speed, carries the largest dataset in under 116 days.
+cat > iced <<'END'
+run for=3650d
+window at=0m for=24h rate=10GB/s reserved=0B/s
+chain huge at=0m size=1PB readers=mainland due=3650d
+  step only base=3650d mainland=1m output=1PB
+slowdown site=link at=0m for=3650d speed=1%
+slowdown site=link at=3650d for=3650d speed=0%
+END
+"$PROGRAM" iced > out
+expect_ending 'ended at 115d 17:48: 1 on time'
