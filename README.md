@@ -1,6 +1,6 @@
 # Compute Here or Ship North
 
-An Antarctic base has little computing power and a few hours of satellite contact a day. This program simulates the base and the mainland as they decide how far to process each dataset before shipping it, resume broken transfers, and think again when a window is lost or a machine falls behind.
+An Antarctic base has little computing power and a few hours of satellite contact a day. This program simulates the base and the mainland as they decide how far to process each dataset before shipping it, resume broken transfers, and think again when a window is lost, the link slows down or a machine falls behind.
 
     stet build
     tmp/main examples/storm.txt
@@ -36,13 +36,16 @@ The same scenario and seed always give the same run. The exit code is 0 even if 
 
     # Trouble, which the nodes aren't told of.
     outage at=3h for=5h
-    slowdown site=base at=17h for=1d speed=20%
-    noise lost=2% late=1% repeated=1%  # the chance for each frame; any may be left out
+    slowdown site=base at=17h for=1d speed=20%  # or site=mainland
+    slowdown site=link at=2h for=6h speed=40%
+    noise lost=2% late=1% repeated=1%           # the chance for each frame; any may be left out
 
 A chain line has four optional keys:
 - `every=` and `times=` go together, and a file's `times=` may add up to 100000. Each chain counts `due=` and `expires=` from its own collection. The report gains TOTALS, which gives each chain line's outcomes, its longest wait and the data that was sent for it.
 - `priority=` is high, normal or low, and is normal by default.
 - `expires=` says when the result becomes worthless, and can't be less than `due=`. Both sites drop the chain then, even in an outage.
+
+While the link is slowed, an open window carries that percentage of its rate each way, and the whole reserve comes out of that. So at 40%, the window above leaves us 150kB/s. Both sites know the link's speed at once, but not how long it will last, and each change prompts a review. LINK still shows the timetable's rate.
 
 Sizes and rates are in bytes, so `8Gb` and `8Mb/s` are refused. Percentages are whole numbers. Times are whole minutes, counted from the start of the run, and the report's `1d 02:30` is a scenario's `1d2h30m`. So that the totals fit in 64 bits, times go up to 3650d, sizes to 1PB and rates to 10GB/s.
 
@@ -58,6 +61,8 @@ Sizes and rates are in bytes, so `8Gb` and `8Mb/s` are refused. Percentages are 
 - Bulk data needs a low priority or a realistic deadline. A chain keeps its place even if it can't be on time, so it holds up everything behind it.
 - A chain is served as usual until it expires, even if it can't make it. So on an overloaded link or machine, one chain after another may be partly served and then expire.
 - A review after an expiry leaves that chain out altogether, and forgets that others waited behind it on the mainland. Estimates can then be too early until the mainland is next heard.
+- Estimates assume that a slowdown lasts, in later windows too. So a short one can change a plan that would have been fine, even between windows.
+- A link that's slowed to its reserve carries nothing of ours, just as at 0%. LINK counts no outage for that, and has no row for a window that's silent throughout.
 - A backlog of thousands of chains makes a run slow and its report long, since every waiting chain is reviewed each time, and any gain changes its plan. One repeating line can cause that. 100,000 datasets take a second or two if none waits, half a minute if 150 are always waiting, and over a minute if 600 are.
 - A frame's news always costs 1 kB, which is too little for hundreds of waiting chains. A real link would have less room for data than the report shows.
 
@@ -66,6 +71,7 @@ Sizes and rates are in bytes, so `8Gb` and `8Mb/s` are refused. Percentages are 
 | Rule | Proved | Only tested |
 |-|-|-|
 | The reserve | In every minute of any run, all that's sent each way, with headers and lost frames, fits in an open window beside its whole reserve. A scenario that's accepted never has two windows open at once. | The link's figures in the report, such as "our peak". |
+| A slow link | In every minute of a link slowdown, all that's sent each way fits beside the whole reserve in that slowdown's share of the rate, rounded down. That holds for each of several that overlap. | That the link uses all the room that's left and speeds up again afterward, and the estimates and reviews that follow a change of speed. |
 | Changing a plan | When a chain is reviewed, its plan changes only to a split with a strictly sooner estimate, and no split has a sooner one than the plan that it's left with. The old plan and the new are estimated from the same state. | The estimates themselves, when reviews happen, and that nothing but a review changes a plan. |
 | Bytes already sent | A transfer's count of what's left leaves out each confirmed or awaited byte exactly once, provided that no receipt names bytes past its end. | That the estimates use that count, and when a byte stops being awaited. |
 | One result | In any run, the two sites have published at most one result for a chain between them, and only at its readers' site. A node never takes one back, and the readers' ledger accepts the first copy that it's offered. | That every result that hasn't expired gets there once the trouble is over. |
@@ -78,9 +84,9 @@ Reading scenarios, including repeats, and writing the report are otherwise only 
 
 [The simulation's tests](src/simulation.tests) have:
 - Stories that were worked out by hand. Each reason for a review changes a plan in one of them. Most of those in which the base takes work back run twice: with its machine idle, and with no machine to spare.
-- Random worlds in which estimates have to come true to the minute: calm ones, with and without expiries, and ones where slow machines and a lost window have changed the plans.
+- Random worlds in which estimates have to come true to the minute: calm ones, with and without expiries, and ones where slow machines and a lost window, or a slow link, have changed the plans.
 - Stormy worlds in which, whenever the base has heard from the mainland, an extra review must change no plan.
 - Stormy worlds in which a base with a full-speed machine for each chain never keeps its own readers waiting for longer than their steps take there.
-- Stormy worlds with a tap on the link, with and without expiries. An [audit](src/audit.tests) checks the rules from outside. A [plain base](src/shadow.tests) works out when reviews are due, both figures of every change of plan and when each step ends, and a [plain mainland](src/mainland_shadow.tests) checks what the base is told. They share no code with the nodes, but they do follow the same rules.
+- Stormy worlds with a tap on the link, with and without expiries and link slowdowns. An [audit](src/audit.tests) checks the rules from outside. A [plain base](src/shadow.tests) works out when reviews are due, both figures of every change of plan and when each step ends, and a [plain mainland](src/mainland_shadow.tests) checks what the base is told. They share no code with the nodes, but they do follow the same rules.
 
-[The tests of spare work](src/spare_work.tests) check six whole reports, and so do [those of a season](src/season.tests). [Random files with repeats](src/series.tests) have to give the same report as their chains written out.
+[The tests of spare work](src/spare_work.tests) check six whole reports, and so do [those of a season](src/season.tests). [Those of a slow link](src/slow_link.tests) check five. [Random files with repeats](src/series.tests) have to give the same report as their chains written out.
