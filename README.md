@@ -71,16 +71,20 @@ Sizes and rates are in bytes, so `8Gb` and `8Mb/s` are refused. Percentages are 
 | Rule | Proved | Only tested |
 |-|-|-|
 | The reserve | In every minute of any run, all that's sent each way, with headers and lost frames, fits in an open window beside its whole reserve. A scenario that's accepted never has two windows open at once. | The link's figures in the report, such as "our peak". |
-| A slow link | In every minute of a link slowdown, all that's sent each way fits beside the whole reserve in that slowdown's share of the rate, rounded down. That holds for each of several that overlap. | That the link uses all the room that's left and speeds up again afterward, and the estimates and reviews that follow a change of speed. |
-| Changing a plan | When a chain is reviewed, its plan changes only to a split with a strictly sooner estimate, and no split has a sooner one than the plan that it's left with. The old plan and the new are estimated from the same state. | The estimates themselves, when reviews happen, and that nothing but a review changes a plan. |
-| Bytes already sent | A transfer's count of what's left leaves out each confirmed or awaited byte exactly once, provided that no receipt names bytes past its end. | That the estimates use that count, and when a byte stops being awaited. |
-| One result | In any run, the two sites have published at most one result for a chain between them, and only at its readers' site. A node never takes one back, and the readers' ledger accepts the first copy that it's offered. | That every result that hasn't expired gets there once the trouble is over. |
-| Resuming | A transfer marks as confirmed just the bytes in the receipts that it's given, never forgets them, and never sends them again. Asked for a piece, it gives one as long as any byte is neither confirmed nor awaited. | That receipts are true and reach the right transfer, that a transfer outlives a change of plan, and that lost bytes are sent again. |
-| Whole inputs | Given a piece of a chain's data, a site records just those bytes, and takes the data up only once it has recorded every byte. | That each piece goes to the right chain, and that each step waits for its input and takes at least its running time. |
-| Sharing machines | The chains that are picked to run in a minute are no more than the site's machines, and none is picked twice. Planned work never waits for spare work, each kind goes in the order that it's given, and no machine is left over while a chain has either. | Which chains have planned or spare work, that they're given in order of priority and deadline, and that just the picked ones run. |
-| Expiry | In any run, no result is published after its expiry. From that time, neither site has the chain among those that it runs, or puts its data in a frame. Dropping the expired chains drops no other. | That a result is published if it arrives exactly at its expiry, that later news is ignored, that estimates foresee an expiry, and when the run ends. |
+| A slow link | In every minute of a link slowdown, all that's sent each way fits in the slowed rate beside the whole reserve. Where slowdowns overlap, it fits the worst. | That the link uses all the room that's left and speeds up again afterward, and the estimates and reviews that follow a change of speed. |
+| Changing a plan | When a chain is reviewed, its plan changes only if its estimated finish gets sooner, and afterward no other split has a sooner estimate. The old plan and the new are estimated from the same facts. | The estimates themselves, when reviews happen, and that nothing but a review changes a plan. |
+| Bytes already sent | A transfer's count of bytes left to send is exact: it leaves out those that are confirmed or still waiting for a receipt. This assumes that no receipt names bytes past the data's end. | That the estimates use that count, and when a site stops waiting for a receipt. |
+| One result | In any run, the two sites publish at most one result for a chain between them, and only at its readers' site. A site never takes one back, and the readers' ledger accepts the first copy that it's offered. | That every result that hasn't expired gets there once the trouble is over. |
+| Resuming | A transfer never forgets the bytes that a receipt has confirmed, and never picks them to send again. It has a piece to send as long as any byte is neither confirmed nor waiting for a receipt. | That only a receipt confirms bytes, that receipts are true and reach the right transfer, that a transfer outlives a change of plan, and that lost bytes are sent again. |
+| Whole inputs | When a piece of data arrives, a site records just those bytes, and counts the data as whole only once it has every byte. | That each step waits for its input and takes at least its running time. |
+| Sharing machines | No more chains are picked to run in a minute than there are machines to share, and none is picked twice. Planned work goes before spare work, and each kind goes in the queue's order. No machine is left over while a chain has either. | That each site shares out its own number of machines, which chains have planned or spare work, that the queue is in order of priority and deadline, and that just the picked chains run. |
+| Expiry | In any run, no result is published after its expiry. From that time, neither site runs the chain or sends its data. Dropping the expired chains drops no other. | That a result is published if it arrives exactly at its expiry, that later news is ignored, that estimates foresee an expiry, and when the run ends. |
 
-Reading scenarios, including repeats, and writing the report are otherwise only tested. The proofs don't show that a run ends without a panic: arithmetic and indexes that aren't proved safe are checked at run time.
+Several rules share these gaps:
+- The link's proofs count a frame once, in the minute that it's sent, and take its news to cost 1 kB. So with late or repeated frames, more can arrive in a minute than the rate allows.
+- It's only tested that a frame carries the pieces that a transfer picked, and that each is recorded as the right chain's and step's data.
+- Reading scenarios, including repeats, and writing the report are only tested, apart from refusing windows that overlap.
+- The proofs don't show that a run ends without a panic: arithmetic and indexes that aren't proved safe are checked at run time.
 
 [The simulation's tests](src/simulation.tests) have:
 - Stories that were worked out by hand. Each reason for a review changes a plan in one of them. Most of those in which the base takes work back run twice: with its machine idle, and with no machine to spare.
