@@ -54,3 +54,48 @@ In a scratch copy, each of these slips left all 102 claims proved, and failed a 
 - A transfer marks bytes as confirmed when it gives up waiting for them.
 - A frame labels a piece as the wrong stage's data.
 - The base is given the mainland's number of machines.
+
+## 2027-01-08, a second review, at 3d20356
+One more bug, which is slowness again. I found no wrong report and no panic. The code is as it was, so the bug above is still open.
+
+### Bug: a year of four datasets a day takes minutes, if results queue to come south
+The link is always open, and carries 6.5GB a day. The results come to 8GB a day:
+
+    run for=365d
+    window at=0m for=24h rate=100kB/s reserved=25kB/s
+    chain ice at=0m size=10MB readers=base due=1d every=6h times=1460
+    step grid base=5d mainland=10m output=2GB
+    step model base=5d mainland=10m output=2GB
+    step maps base=5d mainland=10m output=2GB
+
+**Right answer:** the report in a few seconds. README.md warns of "a backlog of thousands", and says that 100,000 datasets take "half a minute if 150 are always waiting". This has 1,460 datasets, and a backlog that grows from none to about 260. It has no trouble, and no plan ever changes.
+
+**What it did:** it took 86 s alone, and 103 s and 109 s beside another run. With changes to the file, mostly timed beside another run:
+
+| Change | Time |
+|-|-|
+| `readers=mainland size=2GB`, so that a slightly longer queue waits to go north | 5.4 s |
+| `output=1.5GB`, so that nothing queues | 1.3 s |
+| `expires=25d`, so that at most 100 wait | 70 s |
+| `run for=182d` | 28 s |
+| The same link written as 24 one-hour windows, which gives the same TOTALS | 527 s |
+
+### Gaps for the owner to decide
+These are gaps in README.md and NOTES.md that the first review didn't list. The window is `at=2h for=3h rate=1MB/s reserved=250kB/s` unless another is given.
+- **A minute's gain for one chain can cost another a day.** At 2h, an 8GB chain with 17 hours to spare took the whole window to finish at 05:00, where the base would have finished it at 05:01. The 1GB chain behind it came at 1d 02:22 in place of 0d 02:24, and was late.
+- **Work that a plan has given up can make another chain late.** The mainland had one machine, which fell to 25% at 02:10. At 02:11 the base took a chain back. The window stayed open until 05:00, but the mainland ran its copy until 09:34, and that copy was discarded. The ten-minute step behind it missed the window, and was four hours late.
+- **Late frames can cost as much as lost ones.** With `noise late=50%` and nothing lost, 11.8GB was sent for a 7GB dataset, which came 23 hours later than without noise. At 100%, it was 14.6GB.
+- **A run that's cut short can look healthy.** With a daily chain that's due in 6h, and an outage from day 1, the default 30d gave "0 late" and a longest wait of 2h1m. 29 results were overdue, by up to four weeks. They count as "unfinished", along with 335 that were never collected.
+- **"A second or two" for 100,000 datasets needs short chains and few windows.** With 8 steps, 24 windows a day and light noise, they took 41 s, though every result came within an hour. With 50 steps and one window, they took 10 s and 3.2GB of memory.
+
+These aren't named anywhere, and an owner could want them as they are:
+- Commenting out just a chain's line gives its steps to the chain above, with no warning. Do that to `telescope` in examples/storm.txt, and `sea-ice` gets five steps and is late.
+- Two steps of a chain may share a name, and then "ship after filter" doesn't say which.
+
+### What I tried that held
+- 150,000 random files, with collections and trouble placed near the windows' edges. Every chain was published or expired, and no estimate was earlier than its review. The copies that STEPS calls used ran in order and took their time. TOTALS' "sent" covered the data that those copies needed, and was no more than LINK's.
+- In those files, reversing the windows and the trouble and giving the trouble twice changed nothing. Without noise, nor did repeating every frame, and starting three days later only moved the times. Without link slowdowns, adding the same amount to each rate and reserve changed no plan or result.
+- 10,000 of them had one chain and no noise, and I worked out every split's finish apart from the program. With no trouble, the result came at exactly the best of those. With trouble, it never came sooner.
+- `noise lost=` at 1%, 10%, 50% and 99% lost that share of 96,000 frames. A 5TB transfer got through with all three kinds of noise at 50% (6 s).
+- The largest seeds, wrong command lines, odd file names, a link and a loop of links, a full disk and a closed output. Each gave README.md's exit code.
+- examples/storm.txt cut at every byte, given twice and in UTF-16, its report given as a scenario, and names in wide letters.
