@@ -158,6 +158,10 @@ fn results(run: Simulation) -> Text {
 }
 
 fn outcome(subject: Chain, reached: Minutes?, run_end: Minutes) -> Outcome {
+  // A missed deadline never looks healthy.
+  claim if result == :unfinished { reached is none and run_end < subject.collected + subject.due }
+  claim (result == :on_time) == (reached is some(at) and at <= subject.collected + subject.due)
+
   minute = reached else return if subject.has_expired(run_end) { :expired } else { :unfinished }
   if minute <= subject.deadline() { :on_time } else { :late }
 }

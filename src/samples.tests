@@ -30,3 +30,10 @@ pub fn job_at_base(readers: Site, split: Stage) -> Job {
 pub fn report_for(scenario: Str) -> Text {
   report.render(simulation.run(parser.parse(scenario), 1)).trim_end()
 }
+
+// A section's rows, with one space between words.
+pub fn rows_of(printed: Str, title: Str) -> List<Text> {
+  found = printed.split_text("\n\n").first_where(part => part.starts_with(title))
+    else panic("no such section")
+  found.lines()[2..].map(row => row.words().list().join(" "))
+}

@@ -1,6 +1,6 @@
 // Random files whose lines repeat, against the same files written out in full.
 import random
-import ./samples { report_for }
+import ./samples { report_for, rows_of }
 
 // `rest` is the line's other keys, and its step.
 data Line { name: Text, at: Int, repeat: Repeat?, rest: Text }
@@ -65,12 +65,6 @@ test "a repeating line gives the same report as its chains written out, but for 
   printed = report_of(lines)
   expect printed.split_text("\n\n").filter(part => not part.starts_with("TOTALS")).join("\n\n")
     == report_of(lines.flat_map(line => written_out(line)))
-}
-
-fn rows_of(printed: Str, title: Str) -> List<Text> {
-  found = printed.split_text("\n\n").first_where(part => part.starts_with(title))
-    else panic("no such section")
-  found.lines()[2..].map(row => row.words().list().join(" "))
 }
 
 test "TOTALS counts each line's rows in RESULTS, in the file's order" (seed: Int) {
