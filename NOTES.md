@@ -15,6 +15,7 @@
 9. No result is published after its expiry, and from then on neither site spends machine time on that chain or sends its data.
 10. A repeating line gives the same report as its chains written out in its place, but for TOTALS.
 11. In no minute does the link carry more than its slowed rate, either way.
+12. Every chain is counted exactly once, and none whose deadline has come is called just "unfinished".
 
 ## Other rules that a user would notice
 - There are two nodes, the base and the mainland, and each has any number of machines. They share nothing but the timetable, the chains' descriptions and the frames that cross the link.
@@ -45,5 +46,5 @@
 - Where one site's slowdowns overlap, or the link's do, the worst one counts. A slowdown that begins or ends without changing the speed prompts no review. Windows may not overlap.
 - A size that ends in a small b, such as 8Gb, is a mistake, since that means bits. Its other letters may be in either case. A rate needs a capital B too. The report rounds sizes down to a tenth of their unit, and prints rates in full.
 - A run ends as soon as every chain is published or expired. The report lists the steps that were finished by then, and not those that were only begun.
-- An unpublished chain is "expired" if its expiry is no later than the run's end, and otherwise "unfinished", even if it was never collected. STEPS keeps its finished steps, with no copy used. The last line counts the expired, even 0 of them, if any chain has expires=.
-- TOTALS appears if any line has every=, with a row for each chain line in the file's order. Its longest wait is from collection to readers, among published results. Its "sent" is all the data that was put on the link, both ways, including what was lost or sent again, without headers.
+- An unpublished chain is "expired" if its expiry is no later than the run's end. Otherwise it's "overdue" if its deadline is no later than that, and else "unfinished", even if it was never collected. STEPS keeps its finished steps, with no copy used. The last line counts the expired, even 0 of them, if any chain has expires=. It and TOTALS count the overdue, just after the late, only if some chain is overdue.
+- TOTALS appears if any line has every=, with a row for each chain line in the file's order. Its longest wait is from collection to readers for a published result, and to the run's end for an overdue one. Other chains have no wait. Its "sent" is all the data that was put on the link, both ways, including what was lost or sent again, without headers.

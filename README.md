@@ -14,7 +14,9 @@ It prints each plan and why it changed, where each step ran, each window's traff
     0d 01:00  sea-ice    ship after calibrate  0d 03:13
     0d 03:05  sea-ice    all at base           0d 07:30  0d 14:02    the window was lost
 
-The same scenario and seed always give the same run. The exit code is 0 even if results were late or expired, 1 for a mistake in the scenario, 2 for a wrong command line or a file that can't be read, and 3 if output was lost.
+A result that hasn't come when the run ends is "overdue" if its deadline has come, unless it has expired.
+
+The same scenario and seed always give the same run. The exit code is 0 even if results were late, overdue or expired, 1 for a mistake in the scenario, 2 for a wrong command line or a file that can't be read, and 3 if output was lost.
 
 ## Writing a scenario
 

@@ -11,14 +11,21 @@ type Row = List<Text>
 table Outcome | text: Str {
   on_time     | "on time"
   late        | "late"
+  overdue     | "overdue"
   expired     | "expired"
   unfinished  | "unfinished"
 }
 
 pub fn render(run: Simulation) -> Text {
+  chains = run.scenario.setup.chains
+  outcomes =
+    List.filled_by(chains.size, id => outcome(chains[id], run.publication(id)?.at, run.now))
   var parts: List<Text> = [plans(run), steps(run), link(run), results(run)]
-  if run.scenario.chain_lines.any(line => line.repeat is not none) { parts.push(totals(run)) }
-  parts.push(summary(run))
+  if run.scenario.chain_lines.any(line => line.repeat is not none) {
+    parts.push(totals(run, outcomes))
+  }
+
+  parts.push(summary(run, outcomes))
   parts.join("\n")
 }
 
@@ -159,11 +166,23 @@ fn results(run: Simulation) -> Text {
 
 fn outcome(subject: Chain, reached: Minutes?, run_end: Minutes) -> Outcome {
   // A missed deadline never looks healthy.
-  claim if result == :unfinished { reached is none and run_end < subject.collected + subject.due }
+  claim if result == :unfinished {
+    reached is none and run_end < subject.collected + subject.due
+  }
+
   claim (result == :on_time) == (reached is some(at) and at <= subject.collected + subject.due)
 
-  minute = reached else return if subject.has_expired(run_end) { :expired } else { :unfinished }
-  if minute <= subject.deadline() { :on_time } else { :late }
+  if reached is some(minute) {
+    return if minute <= subject.deadline() { :on_time } else { :late }
+  }
+
+  if subject.has_expired(run_end) { return :expired }
+  if subject.deadline() <= run_end { :overdue } else { :unfinished }
+}
+
+// The outcomes that TOTALS and the last line have a count for.
+fn counted_kinds(outcomes: [Outcome]) -> List<Outcome> {
+  Outcome.all.filter(kind => kind != :overdue or outcomes.has(:overdue))
 }
 
 fn verdict(subject: Chain, reached: Minutes?, run_end: Minutes) -> Text {
@@ -176,41 +195,40 @@ fn verdict(subject: Chain, reached: Minutes?, run_end: Minutes) -> Text {
 // What became of one line's chains.
 data Total { outcomes: List<Outcome> = [], waits: List<Int> = [], sent: Int = 0 }
 
-fn totals_by_line(run: Simulation) -> List<Total> {
+fn totals_by_line(run: Simulation, outcomes: [Outcome]) -> List<Total> {
   var by_line = List.filled(run.scenario.chain_lines.size, Total {})
   for id, subject in run.scenario.setup.chains {
     edit total = by_line[subject.line_index]
     reached = run.publication(id)?.at
-    total.outcomes.push(outcome(subject, reached, run.now))
+    total.outcomes.push(outcomes[id])
     if reached is some(minute) { total.waits.push(minute - subject.collected) }
+    if outcomes[id] == :overdue { total.waits.push(run.now - subject.collected) }
     if run.link.data_sent.get(id) is some(bytes) { total.sent += bytes }
   }
 
   by_line
 }
 
-fn totals(run: Simulation) -> Text {
+fn totals(run: Simulation, outcomes: [Outcome]) -> Text {
+  kinds = counted_kinds(outcomes)
   var rows = List<Row>()
-  for index, total in totals_by_line(run) {
+  for index, total in totals_by_line(run, outcomes) {
     var row: Row = [run.scenario.chain_lines[index].written.name, "{total.outcomes.size}"]
-    for kind in Outcome.all { row.push("{total.outcomes.count(each => each == kind)}") }
+    for kind in kinds { row.push("{total.outcomes.count(each => each == kind)}") }
     row.push(total.waits.max().map(minutes => show_length(minutes)) else "-")
     row.push(show_bytes(total.sent))
     rows.push(row)
   }
 
-  heading: Row = [
-    "chain", "datasets", "on time", "late", "expired", "unfinished", "longest wait", "sent",
-  ]
+  var heading: Row = ["chain", "datasets"]
+  for kind in kinds { heading.push(kind.text) }
+  heading.append(["longest wait", "sent"])
   figures("TOTALS", heading, rows)
 }
 
-fn summary(run: Simulation) -> Text {
-  chains = run.scenario.setup.chains
-  outcomes =
-    List.filled_by(chains.size, id => outcome(chains[id], run.publication(id)?.at, run.now))
-  can_expire = chains.any(each => each.expires is not none)
-  counts = Outcome.all
+fn summary(run: Simulation, outcomes: [Outcome]) -> Text {
+  can_expire = run.scenario.setup.chains.any(each => each.expires is not none)
+  counts = counted_kinds(outcomes)
     .filter(kind => kind != :expired or can_expire)
     .map(kind => "{outcomes.count(each => each == kind)} {kind.text}")
   "The run ended at {show_time(run.now)}: {counts.join(", ")}.\n"

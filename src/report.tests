@@ -16,11 +16,11 @@ fn verdict_for(reached: Minutes?, expires: Minutes?) -> Text {
 test verdict_for {
   60, none   => "on time"
   121, none  => "late by 1h1m"
-  none, none => "unfinished"
+  none, none => "overdue"
   60, 60     => "on time"
   121, 121   => "late by 1h1m"
   none, 200  => "expired"
-  none, 201  => "unfinished"
+  none, 201  => "overdue"
 }
 
 test "the last line counts the expired, even if there are none, when any chain can expire" {
@@ -31,10 +31,12 @@ test "the last line counts the expired, even if there are none, when any chain c
     chain ice at=1h size=1MB readers=base due=0m expires=1m
     step map base=5m mainland=1m output=1kB
     """)
-  expect lines.has("The run ended at 0d 01:00: 1 on time, 0 late, 0 expired, 1 unfinished.")
+  expect lines.has(
+    "The run ended at 0d 01:00: 1 on time, 0 late, 1 overdue, 0 expired, 0 unfinished."
+  )
 }
 
-test "a result with no way to its readers is unfinished, and no copy of its step is used" {
+test "a result with no way to its readers is overdue, and no copy of its step is used" {
   lines = lines_for("""
     run for=1d
     chain ice at=0m size=1MB readers=mainland due=1h
@@ -44,8 +46,8 @@ test "a result with no way to its readers is unfinished, and no copy of its step
     """)
   expect lines.has("0d 00:00 ice all at base never")
   expect lines.has("ice map 0d 00:15 -")
-  expect lines.has("ice mainland 0d 00:00 0d 01:00 - unfinished")
-  expect lines.has("The run ended at 1d 00:00: 0 on time, 1 late, 1 unfinished.")
+  expect lines.has("ice mainland 0d 00:00 0d 01:00 - overdue")
+  expect lines.has("The run ended at 1d 00:00: 0 on time, 1 late, 1 overdue, 0 unfinished.")
 }
 
 test "the copy that's used is the one that was published, whatever the last plan was" {

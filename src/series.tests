@@ -72,11 +72,12 @@ test "TOTALS counts each line's rows in RESULTS, in the file's order" (seed: Int
   printed = report_of(lines)
   totals = rows_of(printed, "TOTALS")
   expect totals.size == lines.size
+  verdicts = ["on time", "late by", "overdue", "expired", "unfinished"].filter(
+    verdict => verdict != "overdue" or printed.contains(verdict)
+  )
   for index, line in lines {
     results = rows_of(printed, "RESULTS").filter(row => row.starts_with(line.name))
-    counts = ["on time", "late by", "expired", "unfinished"].map(
-      verdict => results.count(row => row.contains(verdict))
-    )
+    counts = verdicts.map(verdict => results.count(row => row.contains(verdict)))
     expect counts.sum() == (line.repeat?.times else 1)
     expect totals[index].starts_with(
       "{line.name} {counts.sum()} {counts.map(count => "{count}").join(" ")} "

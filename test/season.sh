@@ -44,7 +44,7 @@ outage at=3649d23h30m for=3650d
 slowdown site=base at=1d for=3650d speed=1%
 END
 "$PROGRAM" largest > out
-expect_ending 'ended at 3650d 00:00: 1 on time, 0 late, 2 unfinished'
+expect_ending 'ended at 3650d 00:00: 1 on time, 0 late, 1 overdue, 1 unfinished'
 
 # Ten years of ordinary work take a few seconds. The machine is slowed each night to save power.
 awk 'BEGIN {
