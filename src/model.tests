@@ -35,9 +35,11 @@ fn after_sending(setup: Setup, start: Int, size: Int) -> Int {
 
 pub fn pass_at(setup: Setup, minute: Int) -> Pass? {
   for window in setup.timetable.windows {
-    open_for = (minute - window.opens) % 1440
-    if minute >= window.opens and open_for < window.length {
-      return Pass { opens: minute - open_for, closes: minute - open_for + window.length, window }
+    today = minute / 1440 * 1440 + window.opens
+    for opens in [today - 1440, today] {
+      if max(opens, 0) <= minute < opens + window.length {
+        return Pass { opens: max(opens, 0), closes: opens + window.length, window }
+      }
     }
   }
 

@@ -79,7 +79,7 @@ fn Shadow.look_around(edit self, now: Int) {
 fn Shadow.listen(edit self, now: Int) {
   pass = model.pass_at(@world.setup, now - 1) else return
   silence = now - (@heard_at else pass.opens)
-  if silence == min(5, pass.window.length) {
+  if silence == min(5, pass.closes - pass.opens) {
     @is_window_lost = true
     @reasons.add(:window_lost)
     for edit known in @chains { known.awaited.retain(piece => piece.sent_at < pass.opens) }

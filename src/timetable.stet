@@ -30,8 +30,9 @@ pub fn Window.spare(self) -> Int { (@rate - @reserved) * 60 }
 // The data that fits in one minute's frame.
 pub fn Window.payload(self) -> Int { max(@spare() - header_bytes, 0) }
 
+// This goes by the time of day alone, so the first day is like any other.
 pub spec fn Window.is_open_at(self, minute: Int) -> Bool {
-  minute >= @opens and (minute - @opens) % minutes_per_day < @length
+  (minute - @opens).floor_mod(minutes_per_day) < @length
 }
 
 pub spec fn Timetable.has_one_window_at_a_time(self) -> Bool {
@@ -66,6 +67,7 @@ pub fn Timetable.at_speed(self, speed: Percent) -> Timetable {
 }
 
 pub fn Timetable.pass_at(self, minute: Minutes) -> Pass? {
+  claim if result is some(pass) { 0 <= pass.opens <= minute < pass.closes }
   claim if result is some(pass) { @windows.has(pass.window) and pass.window.is_open_at(minute) }
   claim if result is none {
     every window in @windows { not window.is_open_at(minute) }

@@ -1,3 +1,7 @@
+import random
+import ./model
+import ./worlds
+
 const morning = Window { opens: 120, length: 60, rate: 150, reserved: 50 }
 const midnight = Window { opens: 1410, length: 90, rate: 50, reserved: 0 }
 const both = Timetable { windows: [midnight, morning] }
@@ -42,3 +46,16 @@ test "the totals agree with adding up each minute" {
 }
 
 expect Timetable {}.minute_reaching(1) is none
+
+test "a timetable has the same room in each minute of the first day as of the next" (seed: Int) {
+  var rng = random.new(seed)
+  setup = worlds.setup(edit rng, 0)
+  given = setup.timetable
+  for minute in 0..minutes_per_day {
+    for at in [minute, minute + minutes_per_day] {
+      expect given.pass_at(at) == model.pass_at(setup, at)
+      expect given.payload_before(at + 1) - given.payload_before(at)
+        == model.room_at(setup, minute + minutes_per_day)
+    }
+  }
+}
