@@ -16,6 +16,7 @@
 10. A repeating line gives the same report as its chains written out in its place, but for TOTALS.
 11. In no minute does the link carry more than its slowed rate, either way.
 12. Every chain is counted exactly once, and none whose deadline has come is called just "unfinished".
+13. The timetable is open at the same times on every day, the first included, and always keeps its reserve.
 
 ## Other rules that a user would notice
 - There are two nodes, the base and the mainland, and each has any number of machines. They share nothing but the timetable, the chains' descriptions and the frames that cross the link.
@@ -39,6 +40,7 @@
 - A node always knows the present speed of its own machines and of the link, even between windows or in an outage, but not how long either will last. Estimates assume that the latest speeds last, and that later windows will open. An estimate is "never" if it needs stopped machines, needs a link on which no window has room for data, or ends after day 3650.
 - The mainland carries on with what it has been sent until the chain expires or it hears that the result is published, even if the base has changed its plan or finished the chain itself. Estimates for less urgent chains allow for that work.
 - A frame's news costs 1 kB, however many chains it covers. If the reserve leaves less than that in a minute at the link's present speed, as it does at 0%, no frame is sent, so none is lost. That silence loses a window as any other does.
+- If a window crosses midnight, what's left of the day before's counts as a window that opens at 0d 00:00, and is just that long. That goes for estimates, lost windows and LINK.
 - LINK has one row for each window in which anything was sent. Its rate is the timetable's, however slow the link was, and its outage column counts only outage lines.
 - A frame arrives as the next minute begins, or 1 to 10 minutes after that if it's late. An outage loses the frames that are sent during it. A frame counts once, against the rate of the minute that it's sent in, even if the link delays or repeats it.
 - Data counts as sent until a later frame fails to confirm it or its window is lost. So a late frame or a lost receipt may cause a resend, and data that's lost in a window's last four minutes is taken to have arrived until the next contact.

@@ -24,6 +24,7 @@ The same scenario and seed always give the same run. The exit code is 0 even if 
     machines base=1 mainland=8  # these are the defaults
 
     # A window repeats daily. Its rate and its reserve apply in each direction.
+    # One that crosses midnight is already open as the run begins.
     window at=2h for=3h rate=1MB/s reserved=250kB/s
 
     # A dataset is collected at the base at 1h, and its result is due 12h after that.

@@ -26,7 +26,7 @@ pub fn Contact.hear(edit self, now: Minutes) -> Bool {
 pub fn Contact.advance(edit self, now: Minutes, scheduled: Pass?) -> Change? {
   var change: Change? = none
   if @pass is some(pass) {
-    if not @is_lost() and now - @quiet_since >= min(patience, pass.window.length) {
+    if not @is_lost() and now - @quiet_since >= min(patience, pass.length()) {
       @state = :lost
       change = :lost(pass)
     } else if scheduled != pass {

@@ -120,7 +120,7 @@ fn link(run: Simulation) -> Text {
     peak = max(usage.north.busiest_minute, usage.south.busiest_minute).ceil_div(60)
     rows.push([
       show_time(usage.pass.opens),
-      show_length(window.length),
+      show_length(usage.pass.length()),
       show_rate(window.rate),
       show_rate(window.reserved),
       show_rate(peak),

@@ -5,17 +5,19 @@ import ./units { BytesPerSecond, Minutes, Percent, horizon, minutes_per_day }
 pub const header_bytes = 1000
 
 pub data Window {
-  opens: Minutes,  // on the first day
+  opens: Minutes,  // as a time of day
   length: Minutes,
   rate: BytesPerSecond,  // in each direction
   reserved: BytesPerSecond,
 }
 
-// One day's occurrence of a window.
+// One day's occurrence of a window. What's left of the day before the run's opens at minute 0.
 pub data Pass { opens: Int, closes: Int, window: Window }
 
 // The windows don't overlap.
 pub data Timetable { windows: List<Window> = [] }
+
+pub fn Pass.length(self) -> Int { @closes - @opens }
 
 // The window on a link that runs at this speed. The reserve doesn't shrink with the rate.
 pub fn Window.at_speed(self, speed: Percent) -> Window {
@@ -57,8 +59,11 @@ pub fn Window.overlaps(self, other: Window) -> Bool {
 }
 
 fn Window.minutes_before(self, minute: Minutes) -> Int {
+  past_midnight = max(@opens + @length - minutes_per_day, 0)
   elapsed = max(minute - @opens, 0)
-  elapsed / minutes_per_day * @length + min(elapsed % minutes_per_day, @length)
+  min(minute, past_midnight)
+    + elapsed / minutes_per_day * @length
+    + min(elapsed % minutes_per_day, @length)
 }
 
 pub fn Timetable.at_speed(self, speed: Percent) -> Timetable {
@@ -74,10 +79,9 @@ pub fn Timetable.pass_at(self, minute: Minutes) -> Pass? {
   }
 
   for window in @windows {
-    if minute < window.opens { continue }
-    opens = minute - (minute - window.opens) % minutes_per_day
+    opens = minute - (minute - window.opens).floor_mod(minutes_per_day)
     closes = opens + window.length
-    if minute < closes { return Pass { opens, closes, window } }
+    if minute < closes { return Pass { opens: max(opens, 0), closes, window } }
   }
 
   none

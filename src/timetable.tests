@@ -7,7 +7,8 @@ const midnight = Window { opens: 1410, length: 90, rate: 50, reserved: 0 }
 const both = Timetable { windows: [midnight, morning] }
 
 test "a window repeats daily, and may cross midnight" {
-  expect both.pass_at(0) is none
+  expect both.pass_at(0) == Pass { opens: 0, closes: 60, window: midnight }
+  expect both.pass_at(60) is none
   expect both.pass_at(119) is none
   expect both.pass_at(120) == Pass { opens: 120, closes: 180, window: morning }
   expect both.pass_at(180) is none
