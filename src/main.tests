@@ -79,3 +79,40 @@ test "output that can't be written exits with 3" with scenarios {
     expect command.wait_for_exit(1s) == 3
   })
 }
+
+test "lines that end in a lone CR are read, even after a comment" with scenarios {
+  scenario = "# One day\rwindow at=2h for=3h rate=1MB/s reserved=250kB/s  # daily\r"
+    + "chain ice at=0m size=1MB readers=mainland due=6h\rstep map base=1d mainland=10m output=1MB\r"
+  printed = """
+    PLANS
+    time      chain  plan           estimate  old plan's  reviewed because
+    0d 00:00  ice    ship raw data  0d 02:11
+
+    STEPS
+    chain  step  done at base  done on mainland  copy used
+    ice    map   -             0d 02:11          mainland
+
+    LINK
+    window    length      rate    reserved     our peak   north    south  lost  outage
+    0d 02:00      3h  1.0 MB/s  250.0 kB/s  16.684 kB/s  1.0 MB  11.0 kB   0 B      0m
+
+    RESULTS
+    chain  readers   collected  deadline  reached readers
+    ice    mainland  0d 00:00   0d 06:00  0d 02:11         on time
+
+    The run ended at 0d 02:11: 1 on time, 0 late, 0 unfinished.
+    """
+  with_scenario(scenario, () => {
+    expect run_command("in") == CommandResult { stdout: "{printed}\n" }
+  })
+}
+
+test "a mistake's line number counts each LF, CR LF and lone CR once" with scenarios {
+  scenario = "# One day\rwindow at=2h for=3h rate=1MB/s reserved=250kB/s\r\n\r"
+    + "chain ice at=0m size=1MB readers=mainland due=6h\nstep map base=1d mainland=10m output=8Gb\r"
+  with_scenario(scenario, () => {
+    stderr =
+      "ship-north: line 5: output=8Gb should be bytes, with a capital B, since b means bits\n"
+    expect run_command("in") == CommandResult { exit_code: 1, stderr }
+  })
+}
