@@ -207,3 +207,26 @@ test "chains and windows have to make sense" {
   expect complaint(a_window.replace("2h", "24h"))
     == "1: a window repeats daily, so it has to open before 24h"
 }
+
+type LineEnd = lf | cr_lf | cr
+
+// Blank lines that end in these ways. An LF just after a lone CR would make one CR LF with it.
+fn blank_lines(ends: [LineEnd]) -> Text {
+  var text = ""
+  for end in ends {
+    if end == :lf and text.ends_with("\r") { text.add(" ") }
+    text.add(["\n", "\r\n", "\r"][Int(end)])
+  }
+
+  text
+}
+
+type Gap = List<LineEnd> where it.size > 0
+
+test "however a file's lines end, it reads the same and has as many lines" (gaps: [Gap; 4]) {
+  lines: List<Text> = ["# One day", "{a_window.trim()} # daily", a_chain.trim(), a_step.trim()]
+  var file: Text = each("", "\u{feff}")
+  for index, line in lines { file.add(line + blank_lines(gaps[index])) }
+  expect parse(file) == parse(a_window + a_chain + a_step)
+  expect complaint(file + "run") == "{gaps.sum(gap => gap.size) + 1}: for= is missing"
+}
