@@ -46,6 +46,7 @@
 - Data counts as sent until a later frame fails to confirm it or its window is lost. So a late frame or a lost receipt may cause a resend, and data that's lost in a window's last four minutes is taken to have arrived until the next contact.
 - A node sends only headers in a window that it thinks is lost. A window of under five minutes is lost if all of it is silent.
 - Where one site's slowdowns overlap, or the link's do, the worst one counts. A slowdown that begins or ends without changing the speed prompts no review. Windows may not overlap.
+- LF, CR LF and a lone CR each end one line, even mixed in a file, and count as one in a mistake's line number.
 - A size that ends in a small b, such as 8Gb, is a mistake, since that means bits. Its other letters may be in either case. A rate needs a capital B too. The report rounds sizes down to a tenth of their unit, and prints rates in full.
 - A run ends as soon as every chain is published or expired. The report lists the steps that were finished by then, and not those that were only begun.
 - An unpublished chain is "expired" if its expiry is no later than the run's end. Otherwise it's "overdue" if its deadline is no later than that, and else "unfinished", even if it was never collected. STEPS keeps its finished steps, with no copy used. The last line counts the expired, even 0 of them, if any chain has expires=. It and TOTALS count the overdue, just after the late, only if some chain is overdue.

@@ -32,7 +32,8 @@ pub fn parse(text: Str) -> Scenario {
   claim if succeeds { result.setup.timetable.has_one_window_at_a_time() }
 
   var parser = Parser {}
-  for index, line in text.lines() {
+  with_lf = text.replace("\r\n", "\n").replace("\r", "\n")  // `lines` doesn't know a lone CR.
+  for index, line in with_lf.lines() {
     words = line.cut('#').0.words().list()
     if words.is_empty() { continue }
     number = index + 1
