@@ -1,6 +1,8 @@
+import random
 import ./samples { two_steps }
 import ./spans { Span }
 import ./timetable { Timetable }
+import ./worlds
 
 // It's always open, and carries 5,000 bytes of data a minute.
 const a_window = Window { opens: 0, length: 1440, rate: 150, reserved: 50 }
@@ -133,4 +135,29 @@ test "news of a publication prompts a review only if it comes by the expiry" {
   var base = node_with_expiry(:base, :mainland)
   base.receive(now, Frame { sent_at: now - 1, speed: 100, published: [0] })
   expect base.review_reason == if now == 3 { Reason.chain_finished } else { none }
+}
+
+// Each minute goes through `jobs`, so whatever piles up there slows the rest of the run.
+test "while it hears nothing, the base has no more jobs than unpublished chains" (seed: Int) {
+  var rng = random.new(seed)
+  var setup = worlds.setup(edit rng, 12)
+  setup.base_machines = 12
+  for edit each in setup.chains { each.readers = :base }
+
+  var base = Node(:base, setup)
+  for now in 0..2 * 1440 {
+    for id, each in setup.chains {
+      if each.collected == now { base.collect(id) }
+    }
+
+    base.begin_minute(now, 100, 100)
+    if setup.timetable.pass_at(now) is some(pass) {
+      _ = base.transmit(now, pass.window)
+    } else {
+      collected = setup.chains.count(each => each.collected <= now)
+      expect base.jobs.size == collected - base.ledger.entries.size
+    }
+
+    base.work(now + 1)
+  }
 }
