@@ -47,6 +47,14 @@ pub fn Job.is_awaiting_result(self) -> Bool {
   not @has_result() and @peer?.progress.stage == @chain.last_stage()
 }
 
+// Whether the job can affect nothing until the other site is next heard: it's published, and
+// there's no sign that any of its data is there or on the way.
+pub fn Job.is_dormant(self) -> Bool {
+  @published_at is not none
+    and @peer is none
+    and @uploads.all((_, upload) => upload.last_sent_at() is none)
+}
+
 pub fn Job.wants_machine(self) -> Bool {
   @progress is not none and not @holds(@goal()) and not @is_handed_over(@goal())
 }

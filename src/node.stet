@@ -36,6 +36,7 @@ pub type Node {
   pub readonly site: Site,
   pub readonly setup: Setup,
   jobs: List<Job> = [],                // the most urgent first
+  dormant: List<Job> = [],             // kept out of `jobs`, since an outage piles them up
   closed: Set<ChainId> = Set(),        // known to be published, here or at the other site
   next_expiry: Int = Int.max_value(),  // no job expires before this
   contact: Contact = Contact(),
@@ -62,6 +63,8 @@ pub type Node {
   claim every each in @jobs {
     @setup.chains.get(each.id) == each.chain and each.chain.lasts_until(@next_expiry)
   }
+
+  claim every each in @dormant { @setup.chains.get(each.id) == each.chain }
 
 // Whether none of the chains that it could run or send expires before this time.
 pub spec fn Node.jobs_last_until(self, time: Int) -> Bool {
@@ -101,10 +104,22 @@ pub fn Node.receive(edit self, now: Minutes, take frame: Frame) {
 
   // A late frame's data is still good, but its news is stale.
   is_stale = @latest is some(latest) and latest.sent_at >= frame.sent_at
-  if not is_stale { @read_news(frame) }
+  if not is_stale {
+    @wake_dormant(now, frame)
+    @read_news(frame)
+  }
 
   // A piece of a result may be lost, late or sent twice, so any frame can move its estimate.
   if @jobs.any(each => each.is_awaiting_result()) { @ask_for_review(:result_coming) }
+}
+
+// The other site may have some of their data after all. Those that it doesn't list are forgotten.
+fn Node.wake_dormant(edit self, now: Minutes, frame: Frame) {
+  while @dormant.pop() is some(each) {
+    if not frame.statuses.has(each.id) or each.chain.is_too_late(now) { continue }
+    index = @open(each.id)
+    @jobs[index] = each
+  }
 }
 
 fn Node.read_news(edit self, take frame: Frame) {
@@ -146,7 +161,15 @@ pub fn Node.begin_minute(edit self, now: Minutes, speed: Percent, link_speed: Pe
     none => {}
   }
 
-  if @review_reason.take() is some(reason) { @review(now, reason) }
+  reason = @review_reason.take() else return
+  @set_dormant_aside()
+  @review(now, reason)
+}
+
+fn Node.set_dormant_aside(edit self) {
+  if not @jobs.any(each => each.is_dormant()) { return }
+  @dormant.append(@jobs.filter(each => each.is_dormant()))
+  @jobs.retain(each => not each.is_dormant())
 }
 
 // The estimates foresaw this, so it prompts no review.

@@ -161,3 +161,25 @@ test "while it hears nothing, the base has no more jobs than unpublished chains"
     base.work(now + 1)
   }
 }
+
+test "a published chain's data that seemed lost may turn up, until the chain expires" {
+  var setup = node_at(:base, :base).setup
+  setup.chains[0].expires = 10
+  var base = Node(:base, setup), mainland = Node(:mainland, setup)
+  base.collect(0)
+  for now in 0..4 {
+    base.begin_minute(now, 0, 100)
+    mainland.receive(now + 1, base.frame_at(now))
+  }
+
+  base.offer(0, 4, :base)
+  heard_at = each(10, 11)
+  base.begin_minute(heard_at - 1, 0, 100)
+  expect base.jobs.is_empty()
+
+  base.receive(heard_at, mainland.frame_at(9))
+  expect base.jobs.filter_map(each => each.peer?.as_of) == if heard_at == 10 { [9] } else { [] }
+  expect base.dormant.is_empty()
+  base.begin_minute(heard_at, 0, 100)
+  expect base.jobs.is_empty()
+}
