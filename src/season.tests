@@ -235,3 +235,48 @@ test "a result that arrives exactly at its expiry is published, and an expired o
     The run ended at 0d 01:12: 0 on time, 1 late, 1 expired, 0 unfinished.
     """
 }
+
+test "results that queue to come south arrive just when was estimated" {
+  printed = report_for("""
+    window at=0m for=24h rate=100kB/s reserved=25kB/s
+    chain ice at=0m size=10MB readers=base due=1d every=6h times=3
+    step grid base=5d mainland=10m output=2GB
+    step model base=5d mainland=10m output=2GB
+    step maps base=5d mainland=10m output=2GB
+    """)
+  expect printed == """
+    PLANS
+    time      chain  plan           estimate  old plan's  reviewed because
+    0d 00:00  ice/1  ship raw data  0d 07:58
+    0d 06:00  ice/2  ship raw data  0d 15:23
+    0d 12:00  ice/3  ship raw data  0d 22:47
+
+    STEPS
+    chain  step   done at base  done on mainland  copy used
+    ice/1  grid   -             0d 00:13          mainland
+    ice/1  model  -             0d 00:23          mainland
+    ice/1  maps   -             0d 00:33          mainland
+    ice/2  grid   -             0d 06:13          mainland
+    ice/2  model  -             0d 06:23          mainland
+    ice/2  maps   -             0d 06:33          mainland
+    ice/3  grid   -             0d 12:13          mainland
+    ice/3  model  -             0d 12:23          mainland
+    ice/3  maps   -             0d 12:33          mainland
+
+    LINK
+    window    length        rate   reserved   our peak    north   south  lost  outage
+    0d 00:00      1d  100.0 kB/s  25.0 kB/s  75.0 kB/s  31.3 MB  6.0 GB   0 B      0m
+
+    RESULTS
+    chain  readers  collected  deadline  reached readers
+    ice/1  base     0d 00:00   1d 00:00  0d 07:58         on time
+    ice/2  base     0d 06:00   1d 06:00  0d 15:23         on time
+    ice/3  base     0d 12:00   1d 12:00  0d 22:47         on time
+
+    TOTALS
+    chain  datasets  on time  late  expired  unfinished  longest wait    sent
+    ice           3        3     0        0           0        10h47m  6.0 GB
+
+    The run ended at 0d 22:47: 3 on time, 0 late, 0 unfinished.
+    """
+}
