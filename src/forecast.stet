@@ -45,7 +45,12 @@ pub fn Forecast.new(setup: Setup, outlook: Outlook) -> Forecast {
 }
 
 // Returns none if the route needs something that has stopped, or would end after the horizon.
-pub fn Forecast.finish_of(self, route: Route) -> Minutes? { @follow(route).0 }
+pub fn Forecast.finish_of(self, route: Route) -> Minutes? {
+  // A review may call this for every split of every chain, in every minute.
+  claim never allocates
+
+  @follow(route).0
+}
 
 // When the other site would hear news that's ready to go at this minute.
 pub fn Forecast.heard_by(self, ready: Minutes) -> Minutes? {

@@ -21,3 +21,19 @@ expect_totals() { grep -Eq "^ice +$1\$" out || { tail -n 4 out; exit 1; }; }
 year='1460 +12 +1190 +255 +0 +3 +64d16h4m +2.3 TB'
 run 365 3 '' "$one_window"
 expect_totals "$year"
+
+# The same link, cut into windows of this many minutes.
+windows() {
+  for at in $(seq 0 "$1" 1439); do echo "window at=${at}m for=$1m rate=100kB/s reserved=25kB/s"; done
+}
+
+run 365 3 '' "$(windows 60)"
+expect_totals "$year"
+
+# Nothing else that a review depends on makes it slow either.
+run 120 3 '' "$(windows 5)"
+run 120 40 '' "$one_window"
+run 180 3 'expires=25d' "$(windows 60)
+noise lost=5% late=5% repeated=5%
+slowdown site=link at=30d for=90d speed=80%
+slowdown site=base at=60d for=90d speed=70%"
