@@ -1,10 +1,9 @@
 // The bookings on something that can serve a fixed number of jobs at once.
-import ./spans { Span }
 
 // This many are in use from `start` until the next level begins.
 data Level { start: Int, busy: Int }
 
-// The levels are in order, from 0. The last one is idle, and never ends.
+// The levels are in order, from 0, and neighbors differ. The last one is idle, and never ends.
 pub type Calendar { capacity: Int, levels: List<Level> }
 
 pub fn Calendar.new(capacity: Int) -> Calendar {
@@ -17,27 +16,40 @@ fn Calendar.index_at(self, at: Int) -> Int {
   @levels.partition_point(level => level.start <= at) - 1
 }
 
-// The earliest free spans from `from` on that add up to `amount`.
-pub fn Calendar.find_room(self, from: Int, amount: Int) -> List<Span> {
-  var room = List<Span>(), left = amount, index = @index_at(from)
-  while left > 0 {
+// Where the earliest free spans from `from` on that add up to `amount` would end.
+pub fn Calendar.end_of(self, from: Int, amount: Int) -> Int {
+  require amount > 0
+
+  var left = amount, index = @index_at(from)
+  loop {
     if @levels[index].busy < @capacity {
-      start = max(from, @levels[index].start)
-      size = if @levels.get(index + 1) is some(next) { min(left, next.start - start) } else { left }
-      room.push(Span { start, end: start + size })
-      left -= size
+      end = max(from, @levels[index].start) + left
+      next = @levels.get(index + 1) else return end
+      if end <= next.start { return end }
+      left = end - next.start
     }
 
     index += 1
   }
-
-  room
 }
 
-pub fn Calendar.book(edit self, span: Span) {
-  first = @divide_at(span.start)
-  last = @divide_at(span.end)
-  for index in first..last { @levels[index].busy += 1 }
+// Takes all the room that there is from `from` to just before `until`.
+pub fn Calendar.book(edit self, from: Int, until: Int) {
+  if until <= from { return }
+
+  // Most bookings of a link just make its last queue longer.
+  end = @levels.size - 1
+  if @capacity == 1 and end > 0 and @levels[end - 1].start <= from <= @levels[end].start {
+    @levels[end].start = max(@levels[end].start, until)
+    return
+  }
+
+  first = @divide_at(from)
+  last = @divide_at(until)
+  for edit level in @levels[first..last] {
+    if level.busy < @capacity { level.busy += 1 }
+  }
+
   @levels.dedup_by(level => level.busy)
 }
 

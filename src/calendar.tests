@@ -7,22 +7,23 @@ test "a Calendar agrees with a count for each minute" (
 ) {
   var calendar = Calendar(capacity), busy = Map<Int, Int>()
   for (from, amount) in jobs {
-    var expected = List<Int>(), minute: Int = from
-    while expected.size < amount {
+    var left = Int(amount), minute: Int = from
+    while left > 0 {
       if busy.get_or_insert(minute, 0) < capacity {
-        expected.push(minute)
+        left -= 1
+        expect calendar.end_of(from, amount - left) == minute + 1
         busy.increment(minute)
       }
 
       minute += 1
     }
 
-    var found = List<Int>()
-    for span in calendar.find_room(from, amount) {
-      for at in span.start..span.end { found.push(at) }
-      calendar.book(span)
-    }
-
-    expect found == expected
+    calendar.book(from, minute)
   }
+}
+
+test "a job that waits for one of two machines leaves the other free" {
+  var calendar = Calendar(2)
+  for until in [10, 10, 15] { calendar.book(0, until) }
+  expect calendar.end_of(0, 1) == 11
 }

@@ -4,16 +4,22 @@
 // held up by more urgent ones, and booking the chains in that order predicts what the nodes will
 // do.
 import ./calendar { Calendar }
-import ./chain { Site }
+import ./chain { Site, Step }
 import ./scenario { Setup }
-import ./spans { Span }
 import ./timetable { Timetable }
 import ./units { Minutes, Percent, horizon }
 
-pub type Leg = compute(site: Site, work_of_steps: List<Int>) | ship(to: Site, bytes: Int)
+// Steps to run at one site, and the work that it has already done on the first.
+pub data Work { steps: [Step] = [], done: Int = 0 }
 
-// What has yet to happen, in order, for a result to reach its readers.
-pub data Route { start: Minutes, legs: List<Leg> = [] }
+// What has yet to happen, in order, for a result to reach its readers. Any leg may be empty.
+pub data Route {
+  start: Minutes,
+  at_base: Work = Work {},
+  bytes_north: Int = 0,
+  on_mainland: Work = Work {},
+  bytes_south: Int = 0,
+}
 
 // What the planner believes about the world.
 pub data Outlook {
@@ -23,25 +29,24 @@ pub data Outlook {
   link_from: Minutes,
 }
 
-type Resource = machines(Site) | link_to(Site)
-
 // A machine's calendar counts minutes. A link's counts bytes, as `Timetable.payload_before` does.
-pub type Forecast { timetable: Timetable, outlook: Outlook, calendars: Map<Resource, Calendar> }
-
-data Booking { resource: Resource, spans: List<Span> }
-
-pub fn Route.link_bytes(self) -> Int {
-  @legs.sum(leg => if leg is :ship(_, bytes) { bytes } else { 0 })
+// Both are in the order of `Site.all`.
+pub type Forecast {
+  timetable: Timetable,
+  outlook: Outlook,
+  machines: [Calendar; 2],
+  link_to: [Calendar; 2],
 }
 
-pub fn Forecast.new(setup: Setup, outlook: Outlook) -> Forecast {
-  var calendars = Map<Resource, Calendar>()
-  for site in Site.all {
-    calendars[:machines(site)] = Calendar(setup.machines_at(site))
-    calendars[:link_to(site)] = Calendar(1)
-  }
+pub fn Route.link_bytes(self) -> Int { @bytes_north + @bytes_south }
 
-  Forecast { timetable: setup.timetable.at_speed(outlook.link_speed), outlook, calendars }
+pub fn Forecast.new(setup: Setup, outlook: Outlook) -> Forecast {
+  Forecast {
+    timetable: setup.timetable.at_speed(outlook.link_speed),
+    outlook,
+    machines: [Calendar(setup.base_machines), Calendar(setup.mainland_machines)],
+    link_to: [Calendar(1), Calendar(1)],
+  }
 }
 
 // Returns none if the route needs something that has stopped, or would end after the horizon.
@@ -49,7 +54,10 @@ pub fn Forecast.finish_of(self, route: Route) -> Minutes? {
   // A review may call this for every split of every chain, in every minute.
   claim never allocates
 
-  @follow(route).0
+  reduced = try @compute(route.start, :base, route.at_base)
+  arrived = try @ship(reduced, :mainland, route.bytes_north)
+  computed = try @compute(arrived, :mainland, route.on_mainland)
+  @ship(computed, :base, route.bytes_south)
 }
 
 // When the other site would hear news that's ready to go at this minute.
@@ -57,76 +65,59 @@ pub fn Forecast.heard_by(self, ready: Minutes) -> Minutes? {
   @timetable.minute_reaching(@link_position(ready) + 1)
 }
 
-// Books what the route does before `until`. Since that's never past the horizon, the end of a queue
-// fits in an Int however long it is.
+// Books what the route does before `until`, even if it can't be finished. Since that's never past
+// the horizon, the end of a queue fits in an Int however long it is.
 pub fn Forecast.book(edit self, route: Route, until: Minutes = horizon) {
-  (_, bookings) = @follow(route)
-  for booking in bookings {
-    limit = if booking.resource is :link_to(_) { @timetable.payload_before(until) } else { until }
-    for span in booking.spans {
-      if span.start >= limit { break }
-      @calendars[booking.resource].book(Span { ..span, end: min(span.end, limit) })
-    }
-  }
-}
-
-// A route that can't be finished still takes up the room that it uses on the way.
-fn Forecast.follow(self, route: Route) -> (Minutes?, List<Booking>) {
-  var ready = route.start, bookings = List<Booking>()
-  for leg in route.legs {
-    end = match leg {
-      :compute(site, work_of_steps) => @compute(ready, site, work_of_steps, edit bookings)
-      :ship(to, bytes) => @ship(ready, to, bytes, edit bookings)
-    }
-
-    ready = end else return (none, bookings)
+  var ready = @book_machine(route.start, :base, route.at_base, until) else return
+  if @book_link(ready, :mainland, route.bytes_north, until) is some(end) {
+    ready = @timetable.minute_reaching(end) else return
   }
 
-  (ready, bookings)
+  ready = @book_machine(ready, :mainland, route.on_mainland, until) else return
+  _ = @book_link(ready, :base, route.bytes_south, until)
 }
 
-fn Forecast.compute(
-  self,
+fn Forecast.compute(self, ready: Minutes, site: Site, work: Work) -> Minutes? {
+  if work.steps.is_empty() { return ready }
+  Minutes.of(@machines[Int(site)].end_of(ready, try @minutes_for(site, work)))
+}
+
+fn Forecast.book_machine(
+  edit self,
   ready: Minutes,
   site: Site,
-  work_of_steps: [Int],
-  edit bookings: List<Booking>,
+  work: Work,
+  until: Minutes,
 ) -> Minutes? {
-  if work_of_steps.is_empty() { return ready }
-  speed = if site == :base { @outlook.base_speed } else { @outlook.mainland_speed }
-  if speed == 0 { return none }
-  minutes = work_of_steps.sum(work => work.ceil_div(speed))
-  Minutes.of(@fit(:machines(site), ready, minutes, edit bookings))
+  if work.steps.is_empty() { return ready }
+  end = @machines[Int(site)].end_of(ready, try @minutes_for(site, work))
+  @machines[Int(site)].book(ready, min(end, until))
+  Minutes.of(end)
 }
 
-fn Forecast.ship(
-  self,
-  ready: Minutes,
-  to: Site,
-  bytes: Int,
-  edit bookings: List<Booking>,
-) -> Minutes? {
+// Each step is rounded up to a minute. Returns none if the site's machines have stopped.
+fn Forecast.minutes_for(self, site: Site, work: Work) -> Int? {
+  speed = if site == :base { @outlook.base_speed } else { @outlook.mainland_speed }
+  if speed == 0 { return none }
+  (work.steps[0].work_at(site) - work.done).ceil_div(speed)
+    + work.steps[1..].sum(step => step.work_at(site).ceil_div(speed))
+}
+
+fn Forecast.ship(self, ready: Minutes, to: Site, bytes: Int) -> Minutes? {
   if bytes == 0 { return ready }
-  @timetable.minute_reaching(@fit(:link_to(to), @link_position(ready), bytes, edit bookings))
+  @timetable.minute_reaching(@link_to[Int(to)].end_of(@link_position(ready), bytes))
+}
+
+// Returns where the transfer ends in the link's calendar, or none if it has nothing to send.
+fn Forecast.book_link(edit self, ready: Minutes, to: Site, bytes: Int, until: Minutes) -> Int? {
+  if bytes == 0 { return none }
+  from = @link_position(ready)
+  end = @link_to[Int(to)].end_of(from, bytes)
+  @link_to[Int(to)].book(from, min(end, @timetable.payload_before(until)))
+  end
 }
 
 // The first place in a link's calendar that can be used from this minute on.
 fn Forecast.link_position(self, ready: Minutes) -> Int {
   @timetable.payload_before(max(ready, @outlook.link_from))
-}
-
-// Finds room in a calendar, and returns where it ends.
-fn Forecast.fit(
-  self,
-  resource: Resource,
-  from: Int,
-  amount: Int,
-  edit bookings: List<Booking>,
-) -> Int {
-  require amount > 0
-
-  room = @calendars[resource].find_room(from, amount)
-  end = room[room.size - 1].end
-  bookings.push(Booking { resource, spans: room })
-  end
 }

@@ -8,30 +8,42 @@ const a_setup = Setup {
   timetable: Timetable { windows: [Window { opens: 100, length: 10, rate: 150, reserved: 50 }] },
 }
 
-const calm = Outlook { base_speed: 100, mainland_speed: 100, link_speed: 100, link_from: 0 }
+fn calm() -> Outlook {
+  Outlook { base_speed: 100, mainland_speed: 100, link_speed: 100, link_from: 0 }
+}
 
-fn route(take legs: List<Leg>) -> Route { Route { start: 0, legs } }
+fn steps_of(lengths: [Minutes]) -> List<Step> {
+  lengths.map(length => Step { name: "map", base_time: length, mainland_time: length, output: 1 })
+}
+
+fn north(bytes: Int) -> Route { Route { start: 0, bytes_north: bytes } }
+
+fn south(bytes: Int) -> Route { Route { start: 0, bytes_south: bytes } }
+
+fn at_base(steps: [Step]) -> Route { Route { start: 0, at_base: Work { steps } } }
 
 test "each leg waits for the one before, and shipping waits for a window" {
-  forecast = Forecast(a_setup, calm)
-  expect forecast.finish_of(route([:compute(:base, [3000, 500])])) == 35
-  expect forecast.finish_of(route([:ship(:mainland, 50_000)])) == 110
-  expect forecast.finish_of(route([:ship(:mainland, 50_001)])) == 1541
-  expect forecast.finish_of(route([:compute(:base, [11_000]), :ship(:mainland, 1)])) == 1541
+  forecast = Forecast(a_setup, calm())
+  expect forecast.finish_of(at_base(steps_of([30, 5]))) == 35
+  expect forecast.finish_of(north(50_000)) == 110
+  expect forecast.finish_of(north(50_001)) == 1541
+  expect forecast.finish_of(Route { ..at_base(steps_of([110])), bytes_north: 1 }) == 1541
 
-  round_trip = route([:ship(:mainland, 5000), :compute(:mainland, [300]), :ship(:base, 5001)])
+  steps = steps_of([3])
+  round_trip = Route { ..north(5000), on_mainland: Work { steps }, bytes_south: 5001 }
   expect forecast.finish_of(round_trip) == 106
 }
 
 test "a slow machine rounds each step up to a minute, and a stopped one never finishes" {
-  work = route([:compute(:base, [100, 100])])
-  expect Forecast(a_setup, Outlook { ..calm, base_speed: 30 }).finish_of(work) == 8
-  expect Forecast(a_setup, Outlook { ..calm, base_speed: 0 }).finish_of(work) is none
+  steps = steps_of([1, 1])
+  work = at_base(steps)
+  expect Forecast(a_setup, Outlook { ..calm(), base_speed: 30 }).finish_of(work) == 8
+  expect Forecast(a_setup, Outlook { ..calm(), base_speed: 0 }).finish_of(work) is none
 }
 
 // When this much data would have crossed a link that keeps this speed.
 fn shipped_by(link_speed: Percent, bytes: Int) -> Minutes? {
-  Forecast(a_setup, Outlook { ..calm, link_speed }).finish_of(route([:ship(:base, bytes)]))
+  Forecast(a_setup, Outlook { ..calm(), link_speed }).finish_of(south(bytes))
 }
 
 // A minute has room for 500 bytes at 50%, 20 at 45%, and not even a header at 44%.
@@ -46,18 +58,19 @@ test shipped_by {
 }
 
 test "nothing is shipped in a window that's lost" {
-  forecast = Forecast(a_setup, Outlook { ..calm, link_from: 110 })
-  expect forecast.finish_of(route([:ship(:mainland, 1)])) == 1541
+  forecast = Forecast(a_setup, Outlook { ..calm(), link_from: 110 })
+  expect forecast.finish_of(north(1)) == 1541
 }
 
 test "a booking holds up only those that need the same thing" {
-  var forecast = Forecast(a_setup, calm)
-  upload = route([:ship(:mainland, 10_000)])
+  var forecast = Forecast(a_setup, calm())
+  upload = north(10_000)
   forecast.book(upload)
   expect forecast.finish_of(upload) == 104
-  expect forecast.finish_of(route([:ship(:base, 10_000)])) == 102
+  expect forecast.finish_of(south(10_000)) == 102
 
-  work = route([:compute(:mainland, [1000])])
+  steps = steps_of([10])
+  work = Route { start: 0, on_mainland: Work { steps } }
   forecast.book(work)
   expect forecast.finish_of(work) == 10
   forecast.book(work)
@@ -65,18 +78,18 @@ test "a booking holds up only those that need the same thing" {
 }
 
 test "a route that will never finish still takes up the room that it uses on the way" {
-  var forecast = Forecast(a_setup, Outlook { ..calm, mainland_speed: 0 })
-  forecast.book(route([:compute(:base, [1000]), :compute(:mainland, [100])]))
-  expect forecast.finish_of(route([:compute(:base, [100])])) == 11
+  var forecast = Forecast(a_setup, Outlook { ..calm(), mainland_speed: 0 })
+  forecast.book(Route { ..at_base(steps_of([10])), on_mainland: Work { steps: steps_of([1]) } })
+  expect forecast.finish_of(at_base(steps_of([1]))) == 11
 }
 
-expect Forecast(a_setup, calm).finish_of(route([:ship(:mainland, 1 << 50)])) is none
+expect Forecast(a_setup, calm()).finish_of(north(1 << 50)) is none
 
 test "in a queue of any length, a transfer ends just if the link can carry it in time" (seed: Int) {
   var rng = random.new(seed)
   rate = rng.between(100, [1000, 10_000_000_000][rng.below(2)])
   window = Window { opens: 0, length: rng.between(1, 1440), rate, reserved: 0 }
-  var forecast = Forecast(Setup { timetable: Timetable { windows: [window] } }, calm)
+  var forecast = Forecast(Setup { timetable: Timetable { windows: [window] } }, calm())
 
   // The queue grows until its bytes are past counting in 64 bits.
   capacity = horizon / 1440 * window.length * (60 * rate - 1000)
@@ -84,7 +97,7 @@ test "in a queue of any length, a transfer ends just if the link can carry it in
   while queued <= Int.max_value() {
     bytes = 1_000_000_000_000_000 - rng.below(2) * rng.below(1_000_000_000_000_000)
     queued += bytes
-    transfer = route([:ship(:mainland, bytes)])
+    transfer = north(bytes)
     expect (forecast.finish_of(transfer) is not none) == (queued <= capacity)
     forecast.book(transfer)
   }

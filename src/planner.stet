@@ -1,6 +1,6 @@
 // The base's decisions: it estimates every split of every unfinished chain.
-import ./chain { ChainId, Site, Stage }
-import ./forecast { Forecast, Leg, Route }
+import ./chain { ChainId, Stage }
+import ./forecast { Forecast, Route, Work }
 import ./frame { Progress }
 import ./job { Job }
 import ./plan { Estimate, Plan, is_sooner }
@@ -75,22 +75,23 @@ fn choice(chosen: Plan, estimates: [Estimate]) -> Choice {
 // What's left to do under this split. Work that's done and bytes that are sent aren't in it.
 fn route_for(job: Job, split: Stage, now: Minutes) -> Route {
   if route_with_mainland(job, split) is some(route) { return route }
-  var legs = base_legs(job, split)
-  if job.has_to_ship(split) { legs.append(mainland_legs(job, Progress { stage: split })) }
-  Route { start: now, legs }
+  first = base_route(job, split, now)
+  if not job.has_to_ship(split) { return first }
+  onward = mainland_route(job, Progress { stage: split }, now)
+  Route { ..first, on_mainland: onward.on_mainland, bytes_south: onward.bytes_south }
 }
 
 // What the mainland is doing, if it needs nothing more from the base to go on from this stage.
 fn route_with_mainland(job: Job, stage: Stage) -> Route? {
   if job.is_handed_over(stage) and job.peer is some(peer) {
-    return Route { start: peer.as_of, legs: mainland_legs(job, peer.progress) }
+    return mainland_route(job, peer.progress, peer.as_of)
   }
 
   // A window may close before the last piece is confirmed. The mainland has probably begun.
   upload = try job.uploads.get(stage)
   if upload.unsent_bytes() > 0 { return none }
   sent_at = try upload.last_sent_at()
-  Route { start: sent_at + 1, legs: mainland_legs(job, Progress { stage }) }
+  mainland_route(job, Progress { stage }, sent_at + 1)
 }
 
 // What the mainland carries on with from an earlier plan. It holds up less urgent chains.
@@ -111,35 +112,33 @@ fn leftover_ends(job: Job, forecast: Forecast, now: Minutes) -> Minutes? {
     return peer.as_of + 1
   }
 
-  base_done = try forecast.finish_of(Route { start: now, legs: base_legs(job, job.goal()) })
+  base_done = try forecast.finish_of(base_route(job, job.goal(), now))
   if job.has_to_ship(job.goal()) { base_done } else { forecast.heard_by(base_done) }
 }
 
-fn base_legs(job: Job, split: Stage) -> List<Leg> {
+fn base_route(job: Job, split: Stage, start: Minutes) -> Route {
   progress = job.progress else panic("the base holds every dataset")
-  var legs: List<Leg> = [compute_leg(job, :base, progress, split)]
+  var route = Route { start, at_base: work_left(job, progress, split) }
   if job.has_to_ship(split) {
-    unsent = job.uploads.get(split)?.unsent_bytes() else job.chain.size_at(split)
-    legs.push(:ship(:mainland, unsent))
+    route.bytes_north = job.uploads.get(split)?.unsent_bytes() else job.chain.size_at(split)
   }
 
-  legs
+  route
 }
 
-fn mainland_legs(job: Job, from: Progress) -> List<Leg> {
+fn mainland_route(job: Job, from: Progress, start: Minutes) -> Route {
+  var route = Route { start, on_mainland: work_left(job, from, job.chain.last_stage()) }
+  if job.chain.readers == :base { route.bytes_south = result_bytes_left(job) }
+  route
+}
+
+fn result_bytes_left(job: Job) -> Int {
   last = job.chain.last_stage()
-  var legs: List<Leg> = [compute_leg(job, :mainland, from, last)]
-  if job.chain.readers == :base {
-    arrived = if job.received.get(last) is some(received) { received.count() } else { 0 }
-    legs.push(:ship(:base, job.chain.size_at(last) - arrived))
-  }
-
-  legs
+  arrived = if job.received.get(last) is some(received) { received.count() } else { 0 }
+  job.chain.size_at(last) - arrived
 }
 
-fn compute_leg(job: Job, site: Site, from: Progress, goal: Stage) -> Leg {
-  if from.stage >= goal { return :compute(site, []) }
-  var work_of_steps = job.chain.steps[from.stage..goal].map(step => step.work_at(site))
-  work_of_steps[0] -= from.work
-  :compute(site, work_of_steps)
+fn work_left(job: Job, from: Progress, goal: Stage) -> Work {
+  if from.stage >= goal { return Work {} }
+  Work { steps: job.chain.steps[from.stage..goal], done: from.work }
 }

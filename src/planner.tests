@@ -31,7 +31,7 @@ test "the bytes already sent can be what keeps a plan" {
 test "data that's all sent is taken to have arrived, until it's written off" {
   var job = job_at_base(:mainland, 0)
   _ = job.next_piece(20_000, 9)
-  expect route_for(job, 0, 50) == Route { start: 10, legs: [:compute(:mainland, [100, 300])] }
+  expect route_for(job, 0, 50) == Route { start: 10, on_mainland: Work { steps: job.chain.steps } }
   expect job.write_off(0, 50)
   expect route_for(job, 0, 50).link_bytes() == 20_000
 }
@@ -39,8 +39,11 @@ test "data that's all sent is taken to have arrived, until it's written off" {
 test "the mainland's progress counts from when it was reported" {
   var job = job_at_base(:base, 0)
   job.hear(Status { progress: Progress { stage: 1, work: 50 }, received: Map() }, 7)
-  expect route_for(job, 0, 50)
-    == Route { start: 7, legs: [:compute(:mainland, [250]), :ship(:base, 100)] }
+  expect route_for(job, 0, 50) == Route {
+    start: 7,
+    on_mainland: Work { steps: job.chain.steps[1..], done: 50 },
+    bytes_south: 100,
+  }
 }
 
 test "the part of a result that has come south counts too" {
@@ -77,6 +80,6 @@ test "the mainland carries on with a published chain's data, even if that's stil
   var job = Job { ..job_at_base(:base, 1), progress: Progress { stage: 2 }, published_at: 10 }
   job.hear(Status { progress: Progress { stage: 1 }, received: Map() }, 9)
   expect leftover_route(job)
-    == Route { start: 9, legs: [:compute(:mainland, [300]), :ship(:base, 100)] }
+    == Route { start: 9, on_mainland: Work { steps: job.chain.steps[1..] }, bytes_south: 100 }
   expect leftover_ends(job, forecast_with(100), 15) == 16
 }
