@@ -4,9 +4,9 @@
 // held up by more urgent ones, and booking the chains in that order predicts what the nodes will
 // do.
 import ./calendar { Calendar }
+import ./capacity { Capacity }
 import ./chain { Site, Step }
 import ./scenario { Setup }
-import ./timetable { Timetable }
 import ./units { Minutes, Percent, horizon }
 
 // Steps to run at one site, and the work that it has already done on the first.
@@ -25,24 +25,18 @@ pub data Route {
 pub data Outlook {
   base_speed: Percent,
   mainland_speed: Percent,
-  link_speed: Percent,
+  link: Frozen<Capacity>,  // at its present speed
   link_from: Minutes,
 }
 
-// A machine's calendar counts minutes. A link's counts bytes, as `Timetable.payload_before` does.
+// A machine's calendar counts minutes. A link's counts bytes, as `Capacity.payload_before` does.
 // Both are in the order of `Site.all`.
-pub type Forecast {
-  timetable: Timetable,
-  outlook: Outlook,
-  machines: [Calendar; 2],
-  link_to: [Calendar; 2],
-}
+pub type Forecast { outlook: Outlook, machines: [Calendar; 2], link_to: [Calendar; 2] }
 
 pub fn Route.link_bytes(self) -> Int { @bytes_north + @bytes_south }
 
-pub fn Forecast.new(setup: Setup, outlook: Outlook) -> Forecast {
+pub fn Forecast.new(setup: Setup, take outlook: Outlook) -> Forecast {
   Forecast {
-    timetable: setup.timetable.at_speed(outlook.link_speed),
     outlook,
     machines: [Calendar(setup.base_machines), Calendar(setup.mainland_machines)],
     link_to: [Calendar(1), Calendar(1)],
@@ -62,7 +56,7 @@ pub fn Forecast.finish_of(self, route: Route) -> Minutes? {
 
 // When the other site would hear news that's ready to go at this minute.
 pub fn Forecast.heard_by(self, ready: Minutes) -> Minutes? {
-  @timetable.minute_reaching(@link_position(ready) + 1)
+  @outlook.link.minute_reaching(@link_position(ready) + 1)
 }
 
 // Books what the route does before `until`, even if it can't be finished. Since that's never past
@@ -70,7 +64,7 @@ pub fn Forecast.heard_by(self, ready: Minutes) -> Minutes? {
 pub fn Forecast.book(edit self, route: Route, until: Minutes = horizon) {
   var ready = @book_machine(route.start, :base, route.at_base, until) else return
   if @book_link(ready, :mainland, route.bytes_north, until) is some(end) {
-    ready = @timetable.minute_reaching(end) else return
+    ready = @outlook.link.minute_reaching(end) else return
   }
 
   ready = @book_machine(ready, :mainland, route.on_mainland, until) else return
@@ -105,7 +99,7 @@ fn Forecast.minutes_for(self, site: Site, work: Work) -> Int? {
 
 fn Forecast.ship(self, ready: Minutes, to: Site, bytes: Int) -> Minutes? {
   if bytes == 0 { return ready }
-  @timetable.minute_reaching(@link_to[Int(to)].end_of(@link_position(ready), bytes))
+  @outlook.link.minute_reaching(@link_to[Int(to)].end_of(@link_position(ready), bytes))
 }
 
 // Returns where the transfer ends in the link's calendar, or none if it has nothing to send.
@@ -113,11 +107,11 @@ fn Forecast.book_link(edit self, ready: Minutes, to: Site, bytes: Int, until: Mi
   if bytes == 0 { return none }
   from = @link_position(ready)
   end = @link_to[Int(to)].end_of(from, bytes)
-  @link_to[Int(to)].book(from, min(end, @timetable.payload_before(until)))
+  @link_to[Int(to)].book(from, min(end, @outlook.link.payload_before(until)))
   end
 }
 
 // The first place in a link's calendar that can be used from this minute on.
 fn Forecast.link_position(self, ready: Minutes) -> Int {
-  @timetable.payload_before(max(ready, @outlook.link_from))
+  @outlook.link.payload_before(max(ready, @outlook.link_from))
 }

@@ -1,5 +1,5 @@
 import random
-import ./timetable { Window }
+import ./timetable { Timetable, Window }
 import ./units { horizon }
 
 // The window is open from minute 100 to 110, and carries 5,000 bytes of data a minute.
@@ -9,7 +9,8 @@ const a_setup = Setup {
 }
 
 fn calm() -> Outlook {
-  Outlook { base_speed: 100, mainland_speed: 100, link_speed: 100, link_from: 0 }
+  link = Frozen.of(Capacity(a_setup.timetable, 100))
+  Outlook { base_speed: 100, mainland_speed: 100, link, link_from: 0 }
 }
 
 fn steps_of(lengths: [Minutes]) -> List<Step> {
@@ -43,7 +44,8 @@ test "a slow machine rounds each step up to a minute, and a stopped one never fi
 
 // When this much data would have crossed a link that keeps this speed.
 fn shipped_by(link_speed: Percent, bytes: Int) -> Minutes? {
-  Forecast(a_setup, Outlook { ..calm(), link_speed }).finish_of(south(bytes))
+  link = Frozen.of(Capacity(a_setup.timetable, link_speed))
+  Forecast(a_setup, Outlook { ..calm(), link }).finish_of(south(bytes))
 }
 
 // A minute has room for 500 bytes at 50%, 20 at 45%, and not even a header at 44%.
@@ -89,7 +91,8 @@ test "in a queue of any length, a transfer ends just if the link can carry it in
   var rng = random.new(seed)
   rate = rng.between(100, [1000, 10_000_000_000][rng.below(2)])
   window = Window { opens: 0, length: rng.between(1, 1440), rate, reserved: 0 }
-  var forecast = Forecast(Setup { timetable: Timetable { windows: [window] } }, calm())
+  link = Frozen.of(Capacity(Timetable { windows: [window] }, 100))
+  var forecast = Forecast(a_setup, Outlook { ..calm(), link })
 
   // The queue grows until its bytes are past counting in 64 bits.
   capacity = horizon / 1440 * window.length * (60 * rate - 1000)

@@ -2,6 +2,7 @@
 //
 // Each minute, its caller calls `receive` for each frame that arrived, then `begin_minute`,
 // `transmit` if a window is open, and `work`.
+import ./capacity { Capacity }
 import ./chain { ChainId, Site, full_speed }
 import ./contact { Contact }
 import ./forecast { Forecast, Outlook }
@@ -42,7 +43,8 @@ pub type Node {
   contact: Contact = Contact(),
   speed: Percent = full_speed,
   link_speed: Percent = full_speed,
-  latest: Frame? = none,  // the other site's newest frame
+  capacities: Map<Percent, Frozen<Capacity>> = Map(),  // the link's, at each speed so far
+  latest: Frame? = none,                               // the other site's newest frame
   review_reason: Reason? = none,
   pub readonly ledger: Ledger,
   pub readonly decisions: List<LoggedDecision> = [],
@@ -260,7 +262,10 @@ fn Node.review(edit self, now: Minutes, reason: Reason) {
   outlook = Outlook {
     base_speed: @speed,
     mainland_speed: @peer_speed(),
-    link_speed: @link_speed,
+    link: @capacities.get_or_insert_by(
+      @link_speed,
+      () => Frozen.of(Capacity(@setup.timetable, @link_speed)),
+    ),
     link_from: @contact.usable_from(now),
   }
 

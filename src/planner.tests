@@ -1,3 +1,4 @@
+import ./capacity { Capacity }
 import ./forecast { Outlook }
 import ./frame { Status }
 import ./samples { job_at_base }
@@ -8,8 +9,8 @@ import ./timetable { Timetable, Window }
 // The link is always open, and carries 5,000 bytes of data a minute.
 fn forecast_with(base_speed: units.Percent) -> Forecast {
   window = Window { opens: 0, length: 1440, rate: 100, reserved: 0 }
-  setup = Setup { timetable: Timetable { windows: [window] } }
-  Forecast(setup, Outlook { base_speed, mainland_speed: 100, link_speed: 100, link_from: 0 })
+  link = Frozen.of(Capacity(Timetable { windows: [window] }, 100))
+  Forecast(Setup {}, Outlook { base_speed, mainland_speed: 100, link, link_from: 0 })
 }
 
 test "the bytes already sent can be what keeps a plan" {

@@ -1,5 +1,5 @@
 // The satellite windows, which repeat every day, and how much data they have room for.
-import ./units { BytesPerSecond, Minutes, Percent, horizon, minutes_per_day }
+import ./units { BytesPerSecond, Minutes, Percent, minutes_per_day }
 
 // What a frame costs on the link, apart from the data in it.
 pub const header_bytes = 1000
@@ -58,19 +58,6 @@ pub fn Window.overlaps(self, other: Window) -> Bool {
     or (@opens - other.opens).floor_mod(minutes_per_day) < other.length
 }
 
-fn Window.minutes_before(self, minute: Minutes) -> Int {
-  past_midnight = max(@opens + @length - minutes_per_day, 0)
-  elapsed = max(minute - @opens, 0)
-  min(minute, past_midnight)
-    + elapsed / minutes_per_day * @length
-    + min(elapsed % minutes_per_day, @length)
-}
-
-pub fn Timetable.at_speed(self, speed: Percent) -> Timetable {
-  if speed == 100 { return self }  // Every review calls this, and a plain copy is quicker.
-  Timetable { windows: @windows.map(window => window.at_speed(speed)) }
-}
-
 pub fn Timetable.pass_at(self, minute: Minutes) -> Pass? {
   claim if result is some(pass) { 0 <= pass.opens <= minute < pass.closes }
   claim if result is some(pass) { @windows.has(pass.window) and pass.window.is_open_at(minute) }
@@ -85,21 +72,4 @@ pub fn Timetable.pass_at(self, minute: Minutes) -> Pass? {
   }
 
   none
-}
-
-// The data that could have been sent one way before this minute, if nothing went wrong.
-pub fn Timetable.payload_before(self, minute: Minutes) -> Int {
-  @windows.sum(window => window.payload() * window.minutes_before(minute))
-}
-
-// The first minute whose `payload_before` is at least `bytes`, or none if it's past the horizon.
-pub fn Timetable.minute_reaching(self, bytes: Int) -> Minutes? {
-  if @payload_before(horizon) < bytes { return none }
-  var low: Minutes = 0, high: Minutes = horizon
-  while low < high {
-    middle = (low + high) / 2
-    if @payload_before(middle) < bytes { low = middle + 1 } else { high = middle }
-  }
-
-  low
 }

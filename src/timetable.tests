@@ -34,29 +34,10 @@ test "windows that only touch don't overlap" {
   expect morning.overlaps(morning)
 }
 
-test "the totals agree with adding up each minute" {
-  var total = 0
-  for minute in 0..3 * minutes_per_day {
-    expect both.payload_before(minute) == total
-    if both.pass_at(minute) is some(pass) {
-      expect both.minute_reaching(total + 1) == minute + 1
-      total += pass.window.payload()
-      expect both.minute_reaching(total) == minute + 1
-    }
-  }
-}
-
-expect Timetable {}.minute_reaching(1) is none
-
-test "a timetable has the same room in each minute of the first day as of the next" (seed: Int) {
+test "a timetable is open at the same times on the first day as on the next" (seed: Int) {
   var rng = random.new(seed)
   setup = worlds.setup(edit rng, 0)
-  given = setup.timetable
-  for minute in 0..minutes_per_day {
-    for at in [minute, minute + minutes_per_day] {
-      expect given.pass_at(at) == model.pass_at(setup, at)
-      expect given.payload_before(at + 1) - given.payload_before(at)
-        == model.room_at(setup, minute + minutes_per_day)
-    }
+  for minute in 0..2 * minutes_per_day {
+    expect setup.timetable.pass_at(minute) == model.pass_at(setup, minute)
   }
 }
