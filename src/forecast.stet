@@ -71,7 +71,7 @@ pub fn Forecast.book(edit self, route: Route, until: Minutes = horizon) {
   _ = @book_link(ready, :base, route.bytes_south, until)
 }
 
-fn Forecast.compute(self, ready: Minutes, site: Site, work: Work) -> Minutes? {
+pub fn Forecast.compute(self, ready: Minutes, site: Site, work: Work) -> Minutes? {
   if work.steps.is_empty() { return ready }
   Minutes.of(@machines[Int(site)].end_of(ready, try @minutes_for(site, work)))
 }
@@ -102,8 +102,19 @@ fn Forecast.ship(self, ready: Minutes, to: Site, bytes: Int) -> Minutes? {
   @outlook.link.minute_reaching(@link_to[Int(to)].end_of(@link_position(ready), bytes))
 }
 
+// Whether a transfer would reach the base by `due`, which is quicker to find than when it would.
+pub fn Forecast.comes_south_by(self, start: Minutes, bytes: Int, due: Minutes) -> Bool {
+  claim if @finish_of(Route { start, bytes_south: bytes }) returns finish {
+    result == (finish is some(minute) and minute <= due)
+  }
+
+  if bytes == 0 { return start <= due }
+  end = @link_to[Int(Site.base)].end_of(@link_position(start), bytes)
+  end <= @outlook.link.payload_before(due)
+}
+
 // Returns where the transfer ends in the link's calendar, or none if it has nothing to send.
-fn Forecast.book_link(edit self, ready: Minutes, to: Site, bytes: Int, until: Minutes) -> Int? {
+pub fn Forecast.book_link(edit self, ready: Minutes, to: Site, bytes: Int, until: Minutes) -> Int? {
   if bytes == 0 { return none }
   from = @link_position(ready)
   end = @link_to[Int(to)].end_of(from, bytes)

@@ -15,12 +15,17 @@ pub data Decision { chain: ChainId, dropped: Choice?, chosen: Choice }
 pub fn review(edit jobs: [Job], take forecast: Forecast, now: Minutes) -> List<Decision> {
   var decisions = List<Decision>()
   for edit each in jobs {
+    // A chain holds others up only until it expires, and the forecast ends at the horizon.
+    until = min(each.chain.expiry() else horizon, horizon)
+    if keeps_waiting(each, forecast, now) and each.peer is some(peer) {
+      _ = forecast.book_link(peer.as_of, :base, result_bytes_left(each), until)
+      continue
+    }
+
     if each.published_at is none and decide(edit each, forecast, now) is some(decision) {
       decisions.push(decision)
     }
 
-    // A chain holds others up only until it expires, and the forecast ends at the horizon.
-    until = min(each.chain.expiry() else horizon, horizon)
     if leftover_route(each) is some(leftover) {
       forecast.book(leftover, min(leftover_ends(each, forecast, now) else until, until))
     }
@@ -29,6 +34,27 @@ pub fn review(edit jobs: [Job], take forecast: Forecast, now: Minutes) -> List<D
   }
 
   decisions
+}
+
+// Whether the plan only needs its result to come south, and the base couldn't compute it sooner. A
+// queue of such results is reviewed at every frame, and this is much quicker than `decide`.
+fn keeps_waiting(job: Job, forecast: Forecast, now: Minutes) -> Bool {
+  require job.site == :base
+
+  // No split is overlooked.
+  claim every split in 0..=job.chain.steps.size {
+    if result
+        and estimate(job, split, forecast, now) returns other
+        and estimate(job, job.goal(), forecast, now) returns planned {
+      not is_sooner(other.finish, planned.finish)
+    }
+  }
+
+  last = job.chain.last_stage()
+  if not job.is_awaiting_result() or job.goal() >= last or job.has_to_ship(last) { return false }
+  (some(progress), some(peer)) = (job.progress, job.peer) else return false
+  computed = forecast.compute(now, :base, work_left(job, progress, last)) else return true
+  forecast.comes_south_by(peer.as_of, result_bytes_left(job), computed)
 }
 
 fn decide(edit job: Job, forecast: Forecast, now: Minutes) -> Decision? {
@@ -53,14 +79,26 @@ fn decide(edit job: Job, forecast: Forecast, now: Minutes) -> Decision? {
     )
   }
 
-  estimates =
-    List.filled_by(job.chain.last_stage() + 1, split => estimate(job, split, forecast, now))
+  estimates = estimate_each(job, forecast, now)
   dropped = job.plan.map(current => choice(current, estimates))
   var revised = job.plan else Plan(estimates)
   revised.revise(estimates)
   if job.plan == revised { return none }
   job.plan = revised
   Decision { chain: job.id, dropped, chosen: choice(revised, estimates) }
+}
+
+fn estimate_each(job: Job, forecast: Forecast, now: Minutes) -> List<Estimate> {
+  claim result.size == job.chain.steps.size + 1
+  claim every split, each in result { each == estimate(job, split, forecast, now) }
+
+  // The splits that the mainland is past all come to the same thing.
+  var estimates = List.filled(job.chain.last_stage() + 1, estimate(job, 0, forecast, now))
+  for split in 1..estimates.size {
+    if not job.is_handed_over(split) { estimates[split] = estimate(job, split, forecast, now) }
+  }
+
+  estimates
 }
 
 fn estimate(job: Job, split: Stage, forecast: Forecast, now: Minutes) -> Estimate {
@@ -83,6 +121,7 @@ fn route_for(job: Job, split: Stage, now: Minutes) -> Route {
 
 // What the mainland is doing, if it needs nothing more from the base to go on from this stage.
 fn route_with_mainland(job: Job, stage: Stage) -> Route? {
+  if not job.has_to_ship(stage) { return none }
   if job.is_handed_over(stage) and job.peer is some(peer) {
     return mainland_route(job, peer.progress, peer.as_of)
   }

@@ -84,3 +84,20 @@ test "the mainland carries on with a published chain's data, even if that's stil
     == Route { start: 9, on_mainland: Work { steps: job.chain.steps[1..] }, bytes_south: 100 }
   expect leftover_ends(job, forecast_with(100), 15) == 16
 }
+
+test "a queued result waits its turn, until the base could compute it sooner" {
+  // Each result needs the link for 101 minutes, and the base needs 202 to compute one.
+  var jobs = List.filled_by(3, id => Job { ..job_at_base(:base, 0), id })
+  for edit each in jobs {
+    each.chain.steps[1].output = 505_000
+    each.peer = job.PeerProgress { progress: Progress { stage: 2 }, as_of: 0 }
+  }
+
+  expect review(edit jobs, forecast_with(100), 0) == [
+    Decision {
+      chain: 2,
+      dropped: Choice { split: 0, finish: 303 },
+      chosen: Choice { split: 2, finish: 202 },
+    },
+  ]
+}
