@@ -85,9 +85,9 @@ fn Audit.record(edit self, delivery: Delivery) {
     @arrivals.get_or_insert(item, []).push(Arrival { at: delivery.due, span: chunk.span })
   }
 
-  for id, status in delivery.frame.statuses {
+  for status in delivery.frame.statuses {
     for stage, received in status.received {
-      @receipts.get_or_insert(Item { site: delivery.to, chain: id, stage }, Set())
+      @receipts.get_or_insert(Item { site: delivery.to, chain: status.chain, stage }, Set())
         .extend(received.spans)
     }
   }

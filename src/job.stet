@@ -1,6 +1,6 @@
 // One site's part in one chain. Both sites follow these rules, and only the base has a plan.
 import ./chain { Chain, ChainId, Site, Stage }
-import ./frame { Progress, Status }
+import ./frame { Progress, Receipts, Status }
 import ./plan { Plan }
 import ./spans { ByteSet, Span }
 import ./units { Minutes, Percent }
@@ -16,7 +16,7 @@ pub data Job {
   progress: Progress? = none,  // none until the site holds the whole of some stage
   plan: Plan? = none,
   peer: PeerProgress? = none,
-  received: Map<Stage, ByteSet> = Map(),
+  received: Receipts = Frozen.of(Map()),
   uploads: Map<Stage, Upload> = Map(),  // kept when the plan changes, in case it changes back
 
   // Set if the base published its own result while the mainland may still be working on the chain.
@@ -104,22 +104,28 @@ pub fn Job.receive(edit self, stage: Stage, span: Span) {
       == ((old self).has_received(other, at) or (other == stage and span.start <= at < span.end))
   }
 
-  edit received = @received.get_or_insert(stage, ByteSet())
-  received.add(span)
-  is_whole = received.first_gap(@chain.size_at(stage)) is none
+  @received.edit_value(received => received.get_or_insert(stage, ByteSet()).add(span))
+  is_whole = @received[stage].first_gap(@chain.size_at(stage)) is none
   if is_whole and not @holds(stage) { @progress = Progress { stage } }
 }
 
-pub fn Job.status(self) -> Status { Status { progress: @progress, received: @received } }
-
-// Whether a status that was written at `as_of` confirms data that had been written off.
-pub fn Job.finds_lost_data(self, status: Status, as_of: Minutes) -> Bool {
-  status.received.any((stage, received) => not @uploads[stage].expects(received, as_of))
+pub fn Job.status(self) -> Status {
+  Status { chain: @id, progress: @progress, received: @received }
 }
 
-pub fn Job.hear(edit self, status: Status, as_of: Minutes) {
+// Takes in a status that was written at `as_of`, and returns whether it confirms data that had been
+// written off.
+pub fn Job.hear(edit self, status: Status, as_of: Minutes) -> Bool {
   if status.progress is some(progress) { @peer = PeerProgress { progress, as_of } }
-  for stage, received in status.received { @uploads[stage].confirm(received) }
+  var has_found_data = false
+  for stage, received in status.received {
+    edit upload = @uploads[stage]
+    if received == upload.confirmed { continue }
+    if not upload.expects(received, as_of) { has_found_data = true }
+    upload.confirm(received)
+  }
+
+  has_found_data
 }
 
 // Stops waiting for what was sent from `first` to just before `until`, and returns whether any of
@@ -127,6 +133,7 @@ pub fn Job.hear(edit self, status: Status, as_of: Minutes) {
 pub fn Job.write_off(edit self, first: Int, until: Int) -> Bool {
   var has_lost_data = false
   for _, edit upload in @uploads {
+    if upload.last_sent_at() is none { continue }
     unsent = upload.unsent_bytes()
     upload.write_off(first, until)
     if upload.unsent_bytes() > unsent { has_lost_data = true }

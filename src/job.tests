@@ -25,7 +25,7 @@ test "none of a published chain's data is sent, whatever its plan says" {
 test "the base stops once the mainland is past the split, unless it wants the result itself" {
   split = each(0..=2)
   var job = job_at_base(:base, split)
-  job.hear(Status { progress: Progress { stage: 2 }, received: Map() }, 5)
+  _ = job.hear(Status { chain: 0, progress: Progress { stage: 2 } }, 5)
   expect job.next_piece(9000, 6) is none
   expect job.wants_machine() == (split == 2)
 }
@@ -64,13 +64,13 @@ test "only a chain for readers at the base gets spare work once the mainland has
   var job = Job { ..job_at_base(readers, 1), progress: Progress { stage: 1 } }
   _ = job.next_piece(9000, 4)
   expect job.has_spare_work()
-  job.hear(Status { progress: Progress { stage }, received: Map() }, 5)
+  _ = job.hear(Status { chain: 0, progress: Progress { stage } }, 5)
   expect job.has_spare_work() == (readers == :base or stage == 0)
 }
 
 test "spare work begins short of the split if the mainland is already past it" {
   readers = each(Site.all)
   var job = job_at_base(readers, 1)
-  job.hear(Status { progress: Progress { stage: 1 }, received: Map() }, 5)
+  _ = job.hear(Status { chain: 0, progress: Progress { stage: 1 } }, 5)
   expect not job.wants_machine() and job.has_spare_work() == (readers == :base)
 }

@@ -45,8 +45,9 @@ fn MainlandShadow.check_news(self, news: Frame) {
   expect news.speed == model.speed_at(@world.trouble, :machines(:mainland), news.sent_at)
   expect news.published.all(id => @chains[id].is_published)
   for id, held in @chains {
-    expect news.statuses.has(id) == (not held.arrived.is_empty() and not held.is_published)
-    status = news.statuses.get(id) else continue
+    expect news.statuses.any(each => each.chain == id)
+      == (not held.arrived.is_empty() and not held.is_published)
+    status = news.statuses.first_where(each => each.chain == id) else continue
     expect status.progress == held.progress
     expect status.received.size == held.arrived.size
     for stage, arrived in held.arrived {

@@ -38,7 +38,7 @@ pub type Node {
   pub readonly setup: Setup,
   jobs: List<Job> = [],                // the most urgent first
   dormant: List<Job> = [],             // kept out of `jobs`, since an outage piles them up
-  closed: Set<ChainId> = Set(),        // known to be published, here or at the other site
+  is_closed: List<Bool>,               // known to be published, here or at the other site
   next_expiry: Int = Int.max_value(),  // no job expires before this
   contact: Contact = Contact(),
   speed: Percent = full_speed,
@@ -74,7 +74,12 @@ pub spec fn Node.jobs_last_until(self, time: Int) -> Bool {
 }
 
 pub fn Node.new(site: Site, setup: Setup) -> Node {
-  Node { site, setup, ledger: Ledger(site, setup.chains.map(each => each.readers)) }
+  Node {
+    site,
+    is_closed: List.filled(setup.chains.size, false),
+    setup,
+    ledger: Ledger(site, setup.chains.map(each => each.readers)),
+  }
 }
 
 // A dataset has been collected here.
@@ -93,7 +98,7 @@ pub fn Node.receive(edit self, now: Minutes, take frame: Frame) {
   }
 
   for chunk in frame.chunks {
-    if @closed.has(chunk.chain) or @setup.chains[chunk.chain].is_too_late(now) { continue }
+    if @is_closed[chunk.chain] or @setup.chains[chunk.chain].is_too_late(now) { continue }
     index = @open(chunk.chain)
     had_result = @jobs[index].has_result()
     @jobs[index].receive(chunk.stage, chunk.span)
@@ -118,7 +123,7 @@ pub fn Node.receive(edit self, now: Minutes, take frame: Frame) {
 // The other site may have some of their data after all. Those that it doesn't list are forgotten.
 fn Node.wake_dormant(edit self, now: Minutes, frame: Frame) {
   while @dormant.pop() is some(each) {
-    if not frame.statuses.has(each.id) or each.chain.is_too_late(now) { continue }
+    if not frame.lists(each.id) or each.chain.is_too_late(now) { continue }
     index = @open(each.id)
     @jobs[index] = each
   }
@@ -126,13 +131,14 @@ fn Node.wake_dormant(edit self, now: Minutes, frame: Frame) {
 
 fn Node.read_news(edit self, take frame: Frame) {
   if frame.speed != @peer_speed() { @ask_for_review(:mainland_speed) }
-  @jobs.retain(each => each.published_at is none or frame.statuses.has(each.id))
+  @jobs.retain(each => each.published_at is none or frame.lists(each.id))
 
-  var has_found_data = false, has_lost_data = false
+  var has_found_data = false, has_lost_data = false, next = 0
   for edit each in @jobs {
-    if frame.statuses.get(each.id) is some(status) {
-      if each.finds_lost_data(status, frame.sent_at) { has_found_data = true }
-      each.hear(status, frame.sent_at)
+    // The statuses are in the same order as the jobs.
+    while next < frame.statuses.size and frame.statuses[next].chain < each.id { next += 1 }
+    if frame.statuses.get(next) is some(status) and status.chain == each.id {
+      if each.hear(status, frame.sent_at) { has_found_data = true }
     }
 
     // What was sent before this frame was written should have been confirmed by it.
@@ -201,12 +207,19 @@ pub fn Node.transmit(edit self, now: Minutes, window: Window) -> Frame? {
   if window.spare() < header_bytes { return none }
   room = if @contact.is_lost() { 0 } else { window.payload() }
   chunks = fill(edit @jobs, room, now)
-  var statuses = Map<ChainId, Status>()
+  var statuses = List<Status>()
+  statuses.reserve(@jobs.size)
   for each in @jobs {
-    if each.published_at is none { statuses[each.id] = each.status() }
+    if each.published_at is none { statuses.push(each.status()) }
   }
 
-  Frame { sent_at: now, speed: @speed, statuses, published: @news_of_publications(), chunks }
+  Frame {
+    sent_at: now,
+    speed: @speed,
+    statuses: Frozen.of(statuses),
+    published: @news_of_publications(),
+    chunks,
+  }
 }
 
 fn fill(edit jobs: [Job], room: Size, now: Minutes) -> List<Chunk> {
@@ -231,7 +244,7 @@ fn fill(edit jobs: [Job], room: Size, now: Minutes) -> List<Chunk> {
 // The other site is told again in every frame, until it stops listing the chain as unfinished.
 fn Node.news_of_publications(self) -> List<ChainId> {
   latest = @latest else return []
-  latest.statuses.keys().filter(id => @closed.has(id))
+  latest.statuses.filter(status => @is_closed[status.chain]).map(status => status.chain)
 }
 
 // Runs the machines for the minute that ends at `until`.
@@ -297,7 +310,7 @@ fn Node.offer(edit self, id: ChainId, now: Minutes, computed_at: Site) {
 }
 
 fn Node.close(edit self, id: ChainId) {
-  if not @closed.add(id) { return }
+  if replace(edit @is_closed[id], true) { return }
   @jobs.retain(each => each.id != id or each.published_at is not none)
   @ask_for_review(:chain_finished)
 }

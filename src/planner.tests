@@ -39,7 +39,7 @@ test "data that's all sent is taken to have arrived, until it's written off" {
 
 test "the mainland's progress counts from when it was reported" {
   var job = job_at_base(:base, 0)
-  job.hear(Status { progress: Progress { stage: 1, work: 50 }, received: Map() }, 7)
+  _ = job.hear(Status { chain: 0, progress: Progress { stage: 1, work: 50 } }, 7)
   expect route_for(job, 0, 50) == Route {
     start: 7,
     on_mainland: Work { steps: job.chain.steps[1..], done: 50 },
@@ -49,7 +49,7 @@ test "the mainland's progress counts from when it was reported" {
 
 test "the part of a result that has come south counts too" {
   var job = job_at_base(:base, 0)
-  job.hear(Status { progress: Progress { stage: 2 }, received: Map() }, 7)
+  _ = job.hear(Status { chain: 0, progress: Progress { stage: 2 } }, 7)
   job.receive(2, Span { start: 0, end: 60 })
   expect route_for(job, 0, 8).link_bytes() == 40
 }
@@ -62,10 +62,10 @@ test "a chain is planned around the more urgent ones" {
 
 test "the mainland is taken to know of a publication once a frame has come south since" {
   var job = Job { ..job_at_base(:base, 2), progress: Progress { stage: 2 }, published_at: 10 }
-  still_working = Status { progress: Progress { stage: 1 }, received: Map() }
-  job.hear(still_working, 9)
+  still_working = Status { chain: 0, progress: Progress { stage: 1 } }
+  _ = job.hear(still_working, 9)
   expect leftover_ends(job, forecast_with(100), 15) == 16
-  job.hear(still_working, 10)
+  _ = job.hear(still_working, 10)
   expect leftover_ends(job, forecast_with(100), 15) == 11
 }
 
@@ -79,7 +79,7 @@ test "a published chain isn't planned again, and its unsent data holds nothing u
 
 test "the mainland carries on with a published chain's data, even if that's still the plan" {
   var job = Job { ..job_at_base(:base, 1), progress: Progress { stage: 2 }, published_at: 10 }
-  job.hear(Status { progress: Progress { stage: 1 }, received: Map() }, 9)
+  _ = job.hear(Status { chain: 0, progress: Progress { stage: 1 } }, 9)
   expect leftover_route(job)
     == Route { start: 9, on_mainland: Work { steps: job.chain.steps[1..] }, bytes_south: 100 }
   expect leftover_ends(job, forecast_with(100), 15) == 16

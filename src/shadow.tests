@@ -269,9 +269,11 @@ fn Shadow.receive(edit self, minute: Int, arrived: Frame) {
 fn Shadow.read_news(edit self, news: Frame) {
   @newest_frame = news.sent_at
   if replace(edit @mainland_speed, news.speed) != news.speed { @reasons.add(:mainland_speed) }
-  @chains.retain(known => known.published_at is none or news.statuses.has(known.id))
+  @chains.retain(
+    known => known.published_at is none or news.statuses.any(each => each.chain == known.id)
+  )
   for edit known in @chains {
-    if news.statuses.get(known.id) is some(status) {
+    if news.statuses.first_where(each => each.chain == known.id) is some(status) {
       known.mainland = status.progress.map(progress => Report { progress, sent_at: news.sent_at })
       for stage, received in status.received {
         due = known.awaited.filter(piece => piece.stage == stage and piece.sent_at < news.sent_at)
