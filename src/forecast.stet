@@ -71,7 +71,7 @@ pub fn Forecast.book(edit self, route: Route, until: Minutes = horizon) {
   _ = @book_link(ready, :base, route.bytes_south, until)
 }
 
-pub fn Forecast.compute(self, ready: Minutes, site: Site, work: Work) -> Minutes? {
+pub inline fn Forecast.compute(self, ready: Minutes, site: Site, work: Work) -> Minutes? {
   if work.steps.is_empty() { return ready }
   Minutes.of(@machines[Int(site)].end_of(ready, try @minutes_for(site, work)))
 }
@@ -90,7 +90,7 @@ fn Forecast.book_machine(
 }
 
 // Each step is rounded up to a minute. Returns none if the site's machines have stopped.
-fn Forecast.minutes_for(self, site: Site, work: Work) -> Int? {
+inline fn Forecast.minutes_for(self, site: Site, work: Work) -> Int? {
   speed = if site == :base { @outlook.base_speed } else { @outlook.mainland_speed }
   if speed == 0 { return none }
   (work.steps[0].work_at(site) - work.done).ceil_div(speed)
@@ -103,7 +103,7 @@ fn Forecast.ship(self, ready: Minutes, to: Site, bytes: Int) -> Minutes? {
 }
 
 // Whether a transfer would reach the base by `due`, which is quicker to find than when it would.
-pub fn Forecast.comes_south_by(self, start: Minutes, bytes: Int, due: Minutes) -> Bool {
+pub inline fn Forecast.comes_south_by(self, start: Minutes, bytes: Int, due: Minutes) -> Bool {
   claim if @finish_of(Route { start, bytes_south: bytes }) returns finish {
     result == (finish is some(minute) and minute <= due)
   }
@@ -114,7 +114,13 @@ pub fn Forecast.comes_south_by(self, start: Minutes, bytes: Int, due: Minutes) -
 }
 
 // Returns where the transfer ends in the link's calendar, or none if it has nothing to send.
-pub fn Forecast.book_link(edit self, ready: Minutes, to: Site, bytes: Int, until: Minutes) -> Int? {
+pub inline fn Forecast.book_link(
+  edit self,
+  ready: Minutes,
+  to: Site,
+  bytes: Int,
+  until: Minutes,
+) -> Int? {
   if bytes == 0 { return none }
   from = @link_position(ready)
   end = @link_to[Int(to)].end_of(from, bytes)
@@ -123,6 +129,6 @@ pub fn Forecast.book_link(edit self, ready: Minutes, to: Site, bytes: Int, until
 }
 
 // The first place in a link's calendar that can be used from this minute on.
-fn Forecast.link_position(self, ready: Minutes) -> Int {
+inline fn Forecast.link_position(self, ready: Minutes) -> Int {
   @outlook.link.payload_before(max(ready, @outlook.link_from))
 }

@@ -130,7 +130,7 @@ pub fn Job.hear(edit self, status: Status, as_of: Minutes) -> Bool {
 
 // Stops waiting for what was sent from `first` to just before `until`, and returns whether any of
 // it now has to be sent again.
-pub fn Job.write_off(edit self, first: Int, until: Int) -> Bool {
+pub inline fn Job.write_off(edit self, first: Int, until: Int) -> Bool {
   var has_lost_data = false
   for _, edit upload in @uploads {
     if upload.last_sent_at() is none { continue }
