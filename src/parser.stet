@@ -85,15 +85,14 @@ fn demand(is_met: Bool, message: Str) {
 fn is_name(word: Str) -> Bool { word.chars.all(c => c != '=' and not c.is_unsafe_to_print()) }
 
 fn Parser.add_window(edit self, edit pairs: Fields) {
-  window = Window {
-    opens: pairs.time("at"),
-    length: pairs.length("for"),
-    rate: pairs.rate("rate"),
-    reserved: pairs.rate("reserved"),
-  }
+  at = pairs.time("at")
+  length = pairs.length("for")
+  rate = pairs.rate("rate")
+  reserved = pairs.rate("reserved")
+  demand(at < minutes_per_day, "a window repeats daily, so it has to open before 24h")
 
+  window = Window { opens: at, length, rate, reserved }
   edit windows = @scenario.setup.timetable.windows
-  demand(window.opens < minutes_per_day, "a window repeats daily, so it has to open before 24h")
   demand(window.length <= minutes_per_day, "a window can't be longer than a day")
   demand(window.reserved <= window.rate, "more is reserved than the link carries")
   demand(not windows.any(other => other.overlaps(window)), "this window overlaps another")

@@ -1,11 +1,11 @@
 // The satellite windows, which repeat every day, and how much data they have room for.
-import ./units { BytesPerSecond, Minutes, Percent, minutes_per_day }
+import ./units { BytesPerSecond, Minutes, Percent, TimeOfDay, minutes_per_day }
 
 // What a frame costs on the link, apart from the data in it.
 pub const header_bytes = 1000
 
 pub data Window {
-  opens: Minutes,  // as a time of day
+  opens: TimeOfDay,
   length: Minutes,
   rate: BytesPerSecond,  // in each direction
   reserved: BytesPerSecond,
@@ -65,10 +65,13 @@ pub fn Timetable.pass_at(self, minute: Minutes) -> Pass? {
     every window in @windows { not window.is_open_at(minute) }
   }
 
+  of_day = minute % minutes_per_day
   for window in @windows {
-    opens = minute - (minute - window.opens).floor_mod(minutes_per_day)
-    closes = opens + window.length
-    if minute < closes { return Pass { opens: max(opens, 0), closes, window } }
+    open_for = of_day - window.opens + if of_day < window.opens { minutes_per_day } else { 0 }
+    if open_for < window.length {
+      opens = minute - open_for
+      return Pass { opens: max(opens, 0), closes: opens + window.length, window }
+    }
   }
 
   none

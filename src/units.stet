@@ -11,6 +11,7 @@ const max_rate = 10_000_000_000
 
 // A length of time, or a time counted from the start of the run.
 pub type Minutes = Int where 0 <= it <= horizon
+pub type TimeOfDay = Int where 0 <= it < minutes_per_day
 pub type ByteCount = Int where 1 <= it <= max_bytes
 pub type BytesPerSecond = Int where 0 <= it <= max_rate
 pub type Percent = Int where 0 <= it <= 100
