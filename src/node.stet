@@ -169,9 +169,7 @@ pub fn Node.begin_minute(edit self, now: Minutes, speed: Percent, link_speed: Pe
     none => {}
   }
 
-  reason = @review_reason.take() else return
-  @set_dormant_aside()
-  @review(now, reason)
+  if @review_reason.take() is some(reason) { @review(now, reason) }
 }
 
 fn Node.set_dormant_aside(edit self) {
@@ -272,6 +270,7 @@ fn Node.ask_for_review(edit self, reason: Reason) {
 }
 
 fn Node.review(edit self, now: Minutes, reason: Reason) {
+  @set_dormant_aside()
   outlook = Outlook {
     base_speed: @speed,
     mainland_speed: @peer_speed(),

@@ -135,6 +135,9 @@ fn route_with_mainland(job: Job, stage: Stage) -> Route? {
 
 // What the mainland carries on with from an earlier plan. It holds up less urgent chains.
 fn leftover_route(job: Job) -> Route? {
+  // A review misses nothing by leaving out the dormant jobs.
+  claim if job.is_dormant() { result is none }
+
   for stage in reverse 0..job.goal() {
     if route_with_mainland(job, stage) is some(route) { return route }
   }
