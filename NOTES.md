@@ -1,7 +1,7 @@
 # Notes
 
 ## Open questions
-- **Does a slow link shrink the reserve too?** It doesn't, because of rule 1. The whole reserve comes out of the slowed rate, and we get what's left. So a window of 1MB/s with 250kB/s reserved leaves us 150kB/s at 40%, and nothing at 25% or less.
+None.
 
 ## Rules that must always hold
 1. Our transfers never use the capacity that is reserved for the base's other communications.
@@ -17,6 +17,7 @@
 11. In no minute does the link carry more than its slowed rate, either way.
 12. Every chain is counted exactly once, and none whose deadline has come is called just "unfinished".
 13. The timetable is open at the same times on every day, the first included, and always keeps its reserve.
+14. A slow link never shrinks the reserve. All of it comes out of the slowed rate, and we get what's left.
 
 ## Other rules that a user would notice
 - There are two nodes, the base and the mainland, and each has any number of machines. They share nothing but the timetable, the chains' descriptions and the frames that cross the link.

@@ -66,8 +66,36 @@ Sizes and rates are in bytes, so `8Gb` and `8Mb/s` are refused. Percentages are 
 - A review after an expiry leaves that chain out altogether, and forgets that others waited behind it on the mainland. Estimates can then be too early until the mainland is next heard.
 - Estimates assume that a slowdown lasts, in later windows too. So a short one can change a plan that would have been fine, even between windows.
 - A link that's slowed to its reserve carries nothing of ours, just as at 0%. LINK counts no outage for that, and has no row for a window that's silent throughout.
-- A backlog of thousands of chains makes a run slow and its report long, since every waiting chain is reviewed each time, and any gain changes its plan. One repeating line can cause that. 100,000 datasets take a second or two if none waits, half a minute if 150 are always waiting, and over a minute if 600 are.
+- A plan changes for any gain, whatever that costs less urgent chains. One with hours to spare may take a whole window to gain a minute, and make the next a day later.
+- The mainland carries on with work that the base has taken back, even while they're in contact. That can make another chain late.
+- A shorter outage can be worse than a longer one. Data that's lost in a window's last four minutes is taken to have arrived until the next contact, where five silent minutes would have shown the loss.
+- Late frames can cost as much as lost ones, since their data is sent again. With `late=50%`, a 7GB dataset took nearly 12GB.
+- A frame counts against the minute that it's sent in. So a late one can arrive while the link is stopped or the window is shut.
 - A frame's news always costs 1 kB, which is too little for hundreds of waiting chains. A real link would have less room for data than the report shows.
+- A step belongs to the last chain line above it. So commenting out just a chain's line gives its steps to the chain before, with no warning.
+- Two steps of a chain may share a name, and then "ship after filter" doesn't say which.
+- A size needs no B: `8G` is eight gigabytes, and `8` is eight bytes.
+
+### How long a run takes
+
+Each frame and each review goes through every chain that's under way, whether it's waiting or running, and a review tries each one's splits. So the time grows with the run's length, the number of chains under way and their steps. More windows, noise and results coming south bring more reviews. If a backlog keeps growing, which one repeating line can cause, twice the days take four times as long. Its report can be long too, since any gain changes a plan.
+
+These were timed on one core of a recent server. A chain has one step unless its row says otherwise.
+
+| Run | Time |
+|-|-|
+| 100,000 datasets, with one window a day and none waiting | 1 s |
+| The same with 8 steps, 24 windows a day and light noise | 2 s |
+| The same with 50 steps and one window | 6 s, and 3.3GB of memory |
+| 365 datasets with 1,000 steps | 2 s |
+| Ten years of 144 windows a day | 3 s |
+| 100,000 datasets in a year's outage, with 24 running at once | 1 s |
+| 100,000 datasets, with 150 always running or waiting | 5 to 7 s |
+| 100,000 datasets, with 600 always waiting | 20 s |
+| 10,000 datasets, with 600 running at once | 6 s |
+| A year of four 3-step chains a day, whose queue to go north grows to nearly 300 | 1 s |
+| The same with a queue to come south, with one window a day or 24 | 5 s |
+| That queue with 30 steps, or else for two years | 15 to 20 s |
 
 ## What's proved, and what's tested
 
@@ -75,13 +103,15 @@ Sizes and rates are in bytes, so `8Gb` and `8Mb/s` are refused. Percentages are 
 |-|-|-|
 | The reserve | In every minute of any run, all that's sent each way, with headers and lost frames, fits in an open window beside its whole reserve. A scenario that's accepted never has two windows open at once. | The link's figures in the report, such as "our peak". |
 | A slow link | In every minute of a link slowdown, all that's sent each way fits in the slowed rate beside the whole reserve. Where slowdowns overlap, it fits the worst. | That the link uses all the room that's left and speeds up again afterward, and the estimates and reviews that follow a change of speed. |
-| Changing a plan | When a chain is reviewed, its plan changes only if its estimated finish gets sooner, and afterward no other split has a sooner estimate. The old plan and the new are estimated from the same facts. | The estimates themselves, when reviews happen, and that nothing but a review changes a plan. |
+| Changing a plan | When a chain is reviewed, its plan changes only if its estimated finish gets sooner, and afterward no other split has a sooner estimate. The old plan and the new are estimated from the same facts. | The estimates themselves, when reviews happen, which chains they take in, and that nothing but a review changes a plan. |
 | Bytes already sent | A transfer's count of bytes left to send is exact: it leaves out those that are confirmed or still waiting for a receipt. This assumes that no receipt names bytes past the data's end. | That the estimates use that count, and when a site stops waiting for a receipt. |
 | One result | In any run, the two sites publish at most one result for a chain between them, and only at its readers' site. A site never takes one back, and the readers' ledger accepts the first copy that it's offered. | That every result that hasn't expired gets there once the trouble is over. |
 | Resuming | A transfer never forgets the bytes that a receipt has confirmed, and never picks them to send again. It has a piece to send as long as any byte is neither confirmed nor waiting for a receipt. | That only a receipt confirms bytes, that receipts are true and reach the right transfer, that a transfer outlives a change of plan, and that lost bytes are sent again. |
 | Whole inputs | When a piece of data arrives, a site records just those bytes, and counts the data as whole only once it has every byte. | That each step waits for its input and takes at least its running time. |
 | Sharing machines | No more chains are picked to run in a minute than there are machines to share, and none is picked twice. Planned work goes before spare work, and each kind goes in the queue's order. No machine is left over while a chain has either. | That each site shares out its own number of machines, which chains have planned or spare work, that the queue is in order of priority and deadline, and that just the picked chains run. |
 | Expiry | In any run, no result is published after its expiry. From that time, neither site runs the chain or sends its data. Dropping the expired chains drops no other. | That a result is published if it arrives exactly at its expiry, that later news is ignored, that estimates foresee an expiry, and when the run ends. |
+| Overdue results | A chain whose deadline has come is never judged "unfinished", and one is judged "on time" just if its result came by its deadline. | That the report prints those verdicts and counts each chain once, which of late, overdue and expired the others get, and the longest wait. |
+| The timetable | A window is found open just when the time of day is within it, on the first day as on any other. | That what's left of the day before's window has the right length, and that estimates count on the same windows. |
 
 Several rules share these gaps:
 - The link's proofs count a frame once, in the minute that it's sent, and take its news to cost 1 kB. So with late or repeated frames, more can arrive in a minute than the rate allows.
@@ -96,4 +126,4 @@ Several rules share these gaps:
 - Stormy worlds in which a base with a full-speed machine for each chain never keeps its own readers waiting for longer than their steps take there.
 - Stormy worlds with a tap on the link, with and without expiries and link slowdowns. An [audit](src/audit.tests) checks the rules from outside. A [plain base](src/shadow.tests) works out when reviews are due, both figures of every change of plan and when each step ends, and a [plain mainland](src/mainland_shadow.tests) checks what the base is told. They share no code with the nodes, but they do follow the same rules.
 
-[The tests of spare work](src/spare_work.tests) check six whole reports, and so do [those of a season](src/season.tests). [Those of a slow link](src/slow_link.tests) check five. [Random files with repeats](src/series.tests) have to give the same report as their chains written out.
+[The tests of spare work](src/spare_work.tests) check six whole reports, and so do [those of a season](src/season.tests). [Those of a slow link](src/slow_link.tests) check five. [Random files with repeats](src/series.tests) have to give the same report as their chains written out, and [random runs that are cut short](src/overdue.tests) have to count each chain once. The scripts in [test/](test) run the largest inputs, long outages and queues through the built program, with a time limit on most.
