@@ -88,7 +88,7 @@ These were timed on one core of a recent server. A chain has one step unless its
 | The same with 8 steps, 24 windows a day and light noise | 2 s |
 | The same with 50 steps and one window | 6 s, and 3.3GB of memory |
 | 365 datasets with 1,000 steps | 2 s |
-| Ten years of 144 windows a day | 3 s |
+| Ten years of 144 windows a day | 2 s |
 | 100,000 datasets in a year's outage, with 24 running at once | 1 s |
 | 100,000 datasets, with 150 always running or waiting | 5 to 7 s |
 | 100,000 datasets, with 600 always waiting | 20 s |
