@@ -14,6 +14,7 @@ import ./planner { Decision }
 import ./scenario { Setup }
 import ./timetable { Window, header_bytes }
 import ./units { Minutes, Percent }
+import ./workload { Workload }
 
 // Why the base reviews its plans. If several apply at once, it reports the first.
 pub table Reason | text: Str {
@@ -36,10 +37,7 @@ pub data FinishedStep { step: Size, at: Minutes }
 pub type Node {
   pub readonly site: Site,
   pub readonly setup: Setup,
-  jobs: List<Job> = [],                // the most urgent first
-  dormant: List<Job> = [],             // kept out of `jobs`, since an outage piles them up
-  is_closed: List<Bool>,               // known to be published, here or at the other site
-  next_expiry: Int = Int.max_value(),  // no job expires before this
+  workload: Workload,
   contact: Contact = Contact(),
   speed: Percent = full_speed,
   link_speed: Percent = full_speed,
@@ -62,21 +60,18 @@ pub type Node {
     entry.chain < @setup.chains.size and @setup.chains[entry.chain].lasts_until(entry.at)
   }
 
-  claim every each in @jobs {
-    @setup.chains.get(each.id) == each.chain and each.chain.lasts_until(@next_expiry)
-  }
-
-  claim every each in @dormant { @setup.chains.get(each.id) == each.chain }
+  claim @workload.agrees_with(@setup.chains)
+  claim @workload.knows_next_expiry()
 
 // Whether none of the chains that it could run or send expires before this time.
 pub spec fn Node.jobs_last_until(self, time: Int) -> Bool {
-  every each in @jobs { each.chain.lasts_until(time) }
+  every each in @workload.jobs() { each.chain.lasts_until(time) }
 }
 
 pub fn Node.new(site: Site, setup: Setup) -> Node {
   Node {
     site,
-    is_closed: List.filled(setup.chains.size, false),
+    workload: Workload(site, setup.chains.size),
     setup,
     ledger: Ledger(site, setup.chains.map(each => each.readers)),
   }
@@ -86,24 +81,19 @@ pub fn Node.new(site: Site, setup: Setup) -> Node {
 pub fn Node.collect(edit self, id: ChainId) {
   require @site == :base
 
-  index = @open(id)
-  @jobs[index].progress = Progress { stage: 0 }
+  @workload.open(id, @setup.chains[id]).progress = Progress { stage: 0 }
   @ask_for_review(:new_dataset)
 }
 
 pub fn Node.receive(edit self, now: Minutes, take frame: Frame) {
   if @contact.hear(now) { @ask_for_review(:contact_made) }
   for id in frame.published {
-    if not @setup.chains[id].is_too_late(now) { @close(id) }
+    if not @setup.chains[id].is_too_late(now) and @workload.close(id) {
+      @ask_for_review(:chain_finished)
+    }
   }
 
-  for chunk in frame.chunks {
-    if @is_closed[chunk.chain] or @setup.chains[chunk.chain].is_too_late(now) { continue }
-    index = @open(chunk.chain)
-    had_result = @jobs[index].has_result()
-    @jobs[index].receive(chunk.stage, chunk.span)
-    if @jobs[index].has_result() and not had_result { @offer(chunk.chain, now, @site.other()) }
-  }
+  for chunk in frame.chunks { @receive_data(now, chunk) }
 
   // After a gap or a delay, the mainland may not be where the estimates had it.
   follows_gap = @latest is some(previous) and previous.sent_at < frame.sent_at - 1
@@ -111,30 +101,27 @@ pub fn Node.receive(edit self, now: Minutes, take frame: Frame) {
 
   // A late frame's data is still good, but its news is stale.
   is_stale = @latest is some(latest) and latest.sent_at >= frame.sent_at
-  if not is_stale {
-    @wake_dormant(now, frame)
-    @read_news(frame)
-  }
+  if not is_stale { @read_news(now, frame) }
 
   // A piece of a result may be lost, late or sent twice, so any frame can move its estimate.
-  if @jobs.any(each => each.is_awaiting_result()) { @ask_for_review(:result_coming) }
+  if @workload.jobs().any(each => each.is_awaiting_result()) { @ask_for_review(:result_coming) }
 }
 
-// The other site may have some of their data after all. Those that it doesn't list are forgotten.
-fn Node.wake_dormant(edit self, now: Minutes, frame: Frame) {
-  while @dormant.pop() is some(each) {
-    if not frame.lists(each.id) or each.chain.is_too_late(now) { continue }
-    index = @open(each.id)
-    @jobs[index] = each
-  }
+fn Node.receive_data(edit self, now: Minutes, chunk: Chunk) {
+  id = chunk.chain
+  if @workload.is_closed(id) or @setup.chains[id].is_too_late(now) { return }
+  edit receiving = @workload.open(id, @setup.chains[id])
+  had_result = receiving.has_result()
+  receiving.receive(chunk.stage, chunk.span)
+  if receiving.has_result() and not had_result { @offer(id, now, @site.other()) }
 }
 
-fn Node.read_news(edit self, take frame: Frame) {
+fn Node.read_news(edit self, now: Minutes, take frame: Frame) {
   if frame.speed != @peer_speed() { @ask_for_review(:mainland_speed) }
-  @jobs.retain(each => each.published_at is none or frame.lists(each.id))
+  @workload.keep_listed(frame, now)
 
   var has_found_data = false, has_lost_data = false, next = 0
-  for edit each in @jobs {
+  for edit each in @workload.jobs() {
     // The statuses are in the same order as the jobs.
     while next < frame.statuses.size and frame.statuses[next].chain < each.id { next += 1 }
     if frame.statuses.get(next) is some(status) and status.chain == each.id {
@@ -154,7 +141,7 @@ fn Node.read_news(edit self, take frame: Frame) {
 pub fn Node.begin_minute(edit self, now: Minutes, speed: Percent, link_speed: Percent) {
   claim @jobs_last_until(now + 1)
 
-  @drop_expired(now)
+  @workload.drop_expired(now)  // The estimates foresaw this, so it prompts no review.
   if speed != @speed { @ask_for_review(:base_speed) }
   @speed = speed
   if link_speed != @link_speed { @ask_for_review(:link_speed) }
@@ -162,7 +149,7 @@ pub fn Node.begin_minute(edit self, now: Minutes, speed: Percent, link_speed: Pe
 
   match @contact.advance(now, @setup.timetable.pass_at(now)) {
     some(:lost(pass)) => {
-      for edit each in @jobs { _ = each.write_off(pass.opens, now) }
+      @workload.write_off(pass.opens, now)
       @ask_for_review(:window_lost)
     }
     some(:closed) => @ask_for_review(:window_closed)
@@ -170,21 +157,6 @@ pub fn Node.begin_minute(edit self, now: Minutes, speed: Percent, link_speed: Pe
   }
 
   if @review_reason.take() is some(reason) { @review(now, reason) }
-}
-
-fn Node.set_dormant_aside(edit self) {
-  if not @jobs.any(each => each.is_dormant()) { return }
-  @dormant.append(@jobs.filter(each => each.is_dormant()))
-  @jobs.retain(each => not each.is_dormant())
-}
-
-// The estimates foresaw this, so it prompts no review.
-fn Node.drop_expired(edit self, now: Minutes) {
-  claim @jobs == (old @jobs).filter(each => each.chain.lasts_until(now + 1))
-
-  if now < @next_expiry { return }
-  @jobs.retain(each => not each.chain.has_expired(now))
-  @next_expiry = @jobs.filter_map(each => each.chain.expiry()).min() else Int.max_value()
 }
 
 // `window` has the present rate. Returns none if the reserve leaves no room even for a header.
@@ -204,10 +176,10 @@ pub fn Node.transmit(edit self, now: Minutes, window: Window) -> Frame? {
 
   if window.spare() < header_bytes { return none }
   room = if @contact.is_lost() { 0 } else { window.payload() }
-  chunks = fill(edit @jobs, room, now)
+  chunks = fill(edit @workload.jobs(), room, now)
   var statuses = List<Status>()
-  statuses.reserve(@jobs.size)
-  for each in @jobs {
+  statuses.reserve(@workload.jobs().size)
+  for each in @workload.jobs() {
     if each.published_at is none { statuses.push(each.status()) }
   }
 
@@ -242,7 +214,7 @@ fn fill(edit jobs: [Job], room: Size, now: Minutes) -> List<Chunk> {
 // The other site is told again in every frame, until it stops listing the chain as unfinished.
 fn Node.news_of_publications(self) -> List<ChainId> {
   latest = @latest else return []
-  latest.statuses.filter(status => @is_closed[status.chain]).map(status => status.chain)
+  latest.statuses.filter(status => @workload.is_closed(status.chain)).map(status => status.chain)
 }
 
 // Runs the machines for the minute that ends at `until`.
@@ -251,8 +223,8 @@ pub fn Node.work(edit self, until: Minutes) {
   proved require @jobs_last_until(until)
 
   var results = List<ChainId>()
-  for index in machines.share(@jobs, @setup.machines_at(@site)) {
-    edit each = @jobs[index]
+  for index in machines.share(@workload.jobs(), @setup.machines_at(@site)) {
+    edit each = @workload.jobs()[index]
     step = each.work(@speed) else continue
     @finished_steps.get_or_insert(each.id, []).push(FinishedStep { step, at: until })
     if each.has_result() { results.push(each.id) }
@@ -270,7 +242,6 @@ fn Node.ask_for_review(edit self, reason: Reason) {
 }
 
 fn Node.review(edit self, now: Minutes, reason: Reason) {
-  @set_dormant_aside()
   outlook = Outlook {
     base_speed: @speed,
     mainland_speed: @peer_speed(),
@@ -281,35 +252,15 @@ fn Node.review(edit self, now: Minutes, reason: Reason) {
     link_from: @contact.usable_from(now),
   }
 
-  for decision in planner.review(edit @jobs, Forecast(@setup, outlook), now) {
+  for decision in planner.review(edit @workload.jobs(), Forecast(@setup, outlook), now) {
     @decisions.push(LoggedDecision { at: now, reason, decision })
   }
-}
-
-// Returns the index of the chain's job, which is added if it's new.
-fn Node.open(edit self, id: ChainId) -> Int {
-  index = @jobs.partition_point(each => each.id < id)
-  if @jobs.get(index)?.id != id {
-    @jobs.insert(index, Job { id, chain: @setup.chains[id], site: @site })
-    if @setup.chains[id].expiry() is some(expiry) { @next_expiry = min(@next_expiry, expiry) }
-  }
-
-  index
 }
 
 fn Node.offer(edit self, id: ChainId, now: Minutes, computed_at: Site) {
   proved require id < @setup.chains.size and @setup.chains[id].lasts_until(now)
 
   if not @ledger.offer(Publication { chain: id, at: now, computed_at }) { return }
-
-  // If the base has sent any of the data, it keeps the job until the mainland drops its own.
-  edit published = @jobs[@open(id)]
-  if computed_at == @site and not published.uploads.is_empty() { published.published_at = now }
-  @close(id)
-}
-
-fn Node.close(edit self, id: ChainId) {
-  if replace(edit @is_closed[id], true) { return }
-  @jobs.retain(each => each.id != id or each.published_at is not none)
+  if computed_at == @site { @workload.close_own(id, now) } else { _ = @workload.close(id) }
   @ask_for_review(:chain_finished)
 }

@@ -37,17 +37,18 @@ test "a result that arrives after the site has computed its own is dropped" {
   for until in 2..=4 { mainland.work(until) }
   mainland.receive(4, whole(2))
   expect mainland.ledger.entries == [Publication { chain: 0, at: 4, computed_at: :mainland }]
-  expect mainland.jobs.is_empty()
+  expect mainland.workload.jobs().is_empty()
 }
 
 test "the mainland stops when it hears that the base has published, and late data is ignored" {
   var base = node_at(:base, :base), mainland = node_at(:mainland, :base)
+  base.collect(0)
   mainland.receive(1, whole(1))
   base.offer(0, 1, :base)
   base.receive(2, mainland.frame_at(1))
   mainland.receive(3, base.frame_at(2))
   mainland.receive(3, whole(1))
-  expect mainland.jobs.is_empty() and mainland.ledger.entries.is_empty()
+  expect mainland.workload.jobs().is_empty() and mainland.ledger.entries.is_empty()
 
   base.receive(4, mainland.frame_at(3))
   expect base.frame_at(4).published.is_empty()
@@ -67,13 +68,13 @@ test "the base keeps a published chain's job, unlisted, until the mainland has d
   mainland.receive(1, base.frame_at(0))
   base.offer(0, 1, :base)
   base.receive(2, mainland.frame_at(1))
-  expect base.jobs.size == 1
+  expect base.workload.jobs().size == 1
 
   news = base.frame_at(2)
   expect news.statuses.is_empty()
   mainland.receive(3, news)
   base.receive(4, mainland.frame_at(3))
-  expect base.jobs.is_empty()
+  expect base.workload.jobs().is_empty()
 }
 
 // The mainland's frames are sent from minute 0 on, one a minute, and arrive at these minutes.
@@ -118,16 +119,16 @@ test "a chain is dropped at its expiry, with no review" {
   var base = node_with_expiry(:base, :mainland)
   base.collect(0)
   base.begin_minute(0, 100, 100)
-  base.drop_expired(2)
-  expect base.jobs.size == 1
-  base.drop_expired(3)
-  expect base.jobs.is_empty() and base.review_reason is none
+  base.workload.drop_expired(2)
+  expect base.workload.jobs().size == 1
+  base.workload.drop_expired(3)
+  expect base.workload.jobs().is_empty() and base.review_reason is none
 }
 
 test "data that comes after the expiry is ignored, even by a site that never had the chain" {
   var mainland = node_with_expiry(:mainland, :mainland)
   mainland.receive(4, whole(each(0..=2)))
-  expect mainland.jobs.is_empty() and mainland.ledger.entries.is_empty()
+  expect mainland.workload.jobs().is_empty() and mainland.ledger.entries.is_empty()
 }
 
 test "news of a publication prompts a review only if it comes by the expiry" {
@@ -155,7 +156,7 @@ test "while it hears nothing, the base has no more jobs than unpublished chains"
       _ = base.transmit(now, pass.window)
     } else {
       collected = setup.chains.count(each => each.collected <= now)
-      expect base.jobs.size == collected - base.ledger.entries.size
+      expect base.workload.jobs().size == collected - base.ledger.entries.size
     }
 
     base.work(now + 1)
@@ -175,11 +176,12 @@ test "a published chain's data that seemed lost may turn up, until the chain exp
   base.offer(0, 4, :base)
   heard_at = each(10, 11)
   base.begin_minute(heard_at - 1, 0, 100)
-  expect base.jobs.is_empty()
+  expect base.workload.jobs().is_empty()
 
   base.receive(heard_at, mainland.frame_at(9))
-  expect base.jobs.filter_map(each => each.peer?.as_of) == if heard_at == 10 { [9] } else { [] }
-  expect base.dormant.is_empty()
+  expect base.workload.jobs().filter_map(each => each.peer?.as_of)
+    == if heard_at == 10 { [9] } else { [] }
+  expect workload.dormant_ids(base.workload).is_empty()
   base.begin_minute(heard_at, 0, 100)
-  expect base.jobs.is_empty()
+  expect base.workload.jobs().is_empty()
 }
