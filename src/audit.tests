@@ -1,9 +1,10 @@
 // Checks the rules from outside the nodes, by tapping the link and reading their logs.
+import ./base { LoggedDecision }
 import ./chain { Site }
 import ./frame { Chunk }
 import ./model
 import ./network { Delivery, Usage }
-import ./node { LoggedDecision, Node }
+import ./node { Node }
 import ./scenario { Setup, Trouble }
 import ./spans { Span }
 import ./timetable { Pass }

@@ -1,11 +1,10 @@
-// The rules that each site follows. A node knows the other site only by the frames that it gets.
+// The rules that both sites follow. A node knows the other site only by the frames that it gets.
 //
 // Each minute, its caller calls `receive` for each frame that arrived, then `begin_minute`,
 // `transmit` if a window is open, and `work`.
-import ./capacity { Capacity }
 import ./chain { ChainId, Site, full_speed }
-import ./contact { Contact }
-import ./forecast { Forecast, Outlook }
+import ./contact { Change, Contact }
+import ./forecast { Forecast }
 import ./frame { Chunk, Frame, Progress, Status }
 import ./job { Job }
 import ./ledger { Ledger, Publication }
@@ -16,36 +15,25 @@ import ./timetable { Window, header_bytes }
 import ./units { Minutes, Percent }
 import ./workload { Workload }
 
-// Why the base reviews its plans. If several apply at once, it reports the first.
-pub table Reason | text: Str {
-  window_lost    | "the window was lost"
-  base_speed     | "the base changed speed"
-  mainland_speed | "the mainland changed speed"
-  link_speed     | "the link changed speed"
-  new_dataset    | "a dataset was collected"
-  contact_made   | "contact was made"
-  data_lost      | "data was lost on the link"
-  window_closed  | "the window closed"
-  chain_finished | "another chain finished"
-  result_coming  | "a result was coming south"
-  late_news      | "news came late"
-}
-
-pub data LoggedDecision { at: Minutes, reason: Reason, decision: Decision }
 pub data FinishedStep { step: Size, at: Minutes }
+
+// What a node has learned from one frame.
+pub data Heard {
+  has_made_contact: Bool,
+  is_out_of_turn: Bool,          // it's late, or follows a missing frame
+  has_new_speed: Bool = false,   // the other site's machines have changed speed
+  has_lost_data: Bool = false,   // some of what was sent has to be sent again
+  has_found_data: Bool = false,  // some of what seemed lost has arrived
+}
 
 pub type Node {
   pub readonly site: Site,
   pub readonly setup: Setup,
-  workload: Workload,
-  contact: Contact = Contact(),
-  speed: Percent = full_speed,
-  link_speed: Percent = full_speed,
-  capacities: Map<Percent, Frozen<Capacity>> = Map(),  // the link's, at each speed so far
-  latest: Frame? = none,                               // the other site's newest frame
-  review_reason: Reason? = none,
+  pub readonly workload: Workload,
+  pub readonly contact: Contact = Contact(),
+  pub readonly speed: Percent = full_speed,
+  latest: Frame? = none,  // the other site's newest frame
   pub readonly ledger: Ledger,
-  pub readonly decisions: List<LoggedDecision> = [],
   pub readonly finished_steps: Map<ChainId, List<FinishedStep>> = Map(),
 }
   // A node keeps one ledger for life, and never takes back what it has published.
@@ -82,29 +70,32 @@ pub fn Node.collect(edit self, id: ChainId) {
   require @site == :base
 
   @workload.open(id, @setup.chains[id]).progress = Progress { stage: 0 }
-  @ask_for_review(:new_dataset)
 }
 
-pub fn Node.receive(edit self, now: Minutes, take frame: Frame) {
-  if @contact.hear(now) { @ask_for_review(:contact_made) }
+// Reviews every job's plan, and returns those that are new or have changed.
+pub fn Node.replan(edit self, take forecast: Forecast, now: Minutes) -> List<Decision> {
+  require @site == :base
+
+  planner.review(edit @workload.jobs(), forecast, now)
+}
+
+pub fn Node.receive(edit self, now: Minutes, take frame: Frame) -> Heard {
   for id in frame.published {
-    if not @setup.chains[id].is_too_late(now) and @workload.close(id) {
-      @ask_for_review(:chain_finished)
-    }
+    if not @setup.chains[id].is_too_late(now) { @workload.close(id) }
   }
 
   for chunk in frame.chunks { @receive_data(now, chunk) }
 
-  // After a gap or a delay, the mainland may not be where the estimates had it.
   follows_gap = @latest is some(previous) and previous.sent_at < frame.sent_at - 1
-  if follows_gap or frame.sent_at < now - 1 { @ask_for_review(:late_news) }
+  var heard = Heard {
+    has_made_contact: @contact.hear(now),
+    is_out_of_turn: follows_gap or frame.sent_at < now - 1,
+  }
 
   // A late frame's data is still good, but its news is stale.
   is_stale = @latest is some(latest) and latest.sent_at >= frame.sent_at
-  if not is_stale { @read_news(now, frame) }
-
-  // A piece of a result may be lost, late or sent twice, so any frame can move its estimate.
-  if @workload.jobs().any(each => each.is_awaiting_result()) { @ask_for_review(:result_coming) }
+  if not is_stale { @read_news(now, frame, edit heard) }
+  heard
 }
 
 fn Node.receive_data(edit self, now: Minutes, chunk: Chunk) {
@@ -116,47 +107,34 @@ fn Node.receive_data(edit self, now: Minutes, chunk: Chunk) {
   if receiving.has_result() and not had_result { @offer(id, now, @site.other()) }
 }
 
-fn Node.read_news(edit self, now: Minutes, take frame: Frame) {
-  if frame.speed != @peer_speed() { @ask_for_review(:mainland_speed) }
+fn Node.read_news(edit self, now: Minutes, take frame: Frame, edit heard: Heard) {
+  heard.has_new_speed = frame.speed != @peer_speed()
   @workload.keep_listed(frame, now)
 
-  var has_found_data = false, has_lost_data = false, next = 0
+  var next = 0
   for edit each in @workload.jobs() {
     // The statuses are in the same order as the jobs.
     while next < frame.statuses.size and frame.statuses[next].chain < each.id { next += 1 }
     if frame.statuses.get(next) is some(status) and status.chain == each.id {
-      if each.hear(status, frame.sent_at) { has_found_data = true }
+      if each.hear(status, frame.sent_at) { heard.has_found_data = true }
     }
 
     // What was sent before this frame was written should have been confirmed by it.
-    if each.write_off(0, frame.sent_at) { has_lost_data = true }
+    if each.write_off(0, frame.sent_at) { heard.has_lost_data = true }
   }
 
-  if has_found_data { @ask_for_review(:late_news) }
-  if has_lost_data { @ask_for_review(:data_lost) }
   @latest = frame
 }
 
-// The speeds are what the node measures its own machines and the link to be doing.
-pub fn Node.begin_minute(edit self, now: Minutes, speed: Percent, link_speed: Percent) {
+// `speed` is that of the node's own machines. Returns what has become of the window, if anything.
+pub fn Node.begin_minute(edit self, now: Minutes, speed: Percent) -> Change? {
   claim @jobs_last_until(now + 1)
 
-  @workload.drop_expired(now)  // The estimates foresaw this, so it prompts no review.
-  if speed != @speed { @ask_for_review(:base_speed) }
+  @workload.drop_expired(now)
   @speed = speed
-  if link_speed != @link_speed { @ask_for_review(:link_speed) }
-  @link_speed = link_speed
-
-  match @contact.advance(now, @setup.timetable.pass_at(now)) {
-    some(:lost(pass)) => {
-      @workload.write_off(pass.opens, now)
-      @ask_for_review(:window_lost)
-    }
-    some(:closed) => @ask_for_review(:window_closed)
-    none => {}
-  }
-
-  if @review_reason.take() is some(reason) { @review(now, reason) }
+  change = @contact.advance(now, @setup.timetable.pass_at(now))
+  if change is some(:lost(pass)) { @workload.write_off(pass.opens, now) }
+  change
 }
 
 // `window` has the present rate. Returns none if the reserve leaves no room even for a header.
@@ -233,34 +211,11 @@ pub fn Node.work(edit self, until: Minutes) {
   for id in results { @offer(id, until, @site) }
 }
 
-fn Node.peer_speed(self) -> Percent { @latest?.speed else full_speed }
-
-// Only the base plans, since it holds every dataset and all that has been made from them there.
-fn Node.ask_for_review(edit self, reason: Reason) {
-  has_weightier = @review_reason is some(other) and Int(other) < Int(reason)
-  if @site == :base and not has_weightier { @review_reason = reason }
-}
-
-fn Node.review(edit self, now: Minutes, reason: Reason) {
-  outlook = Outlook {
-    base_speed: @speed,
-    mainland_speed: @peer_speed(),
-    link: @capacities.get_or_insert_by(
-      @link_speed,
-      () => Frozen.of(Capacity(@setup.timetable, @link_speed)),
-    ),
-    link_from: @contact.usable_from(now),
-  }
-
-  for decision in planner.review(edit @workload.jobs(), Forecast(@setup, outlook), now) {
-    @decisions.push(LoggedDecision { at: now, reason, decision })
-  }
-}
+pub fn Node.peer_speed(self) -> Percent { @latest?.speed else full_speed }
 
 fn Node.offer(edit self, id: ChainId, now: Minutes, computed_at: Site) {
   proved require id < @setup.chains.size and @setup.chains[id].lasts_until(now)
 
   if not @ledger.offer(Publication { chain: id, at: now, computed_at }) { return }
-  if computed_at == @site { @workload.close_own(id, now) } else { _ = @workload.close(id) }
-  @ask_for_review(:chain_finished)
+  if computed_at == @site { @workload.close_own(id, now) } else { @workload.close(id) }
 }

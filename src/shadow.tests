@@ -2,11 +2,12 @@
 // speeds that it measures, it works out when a review is due, every estimate, what to send and what
 // to compute. It calls none of the program's functions, and never looks inside a node.
 import ./audit { Tap }
+import ./base { LoggedDecision, Reason }
 import ./chain { Chain, Site }
 import ./diary { Agenda, Diary, Task }
 import ./frame { Frame, Progress }
 import ./model
-import ./node { FinishedStep, LoggedDecision, Reason }
+import ./node { FinishedStep }
 import ./planner { Choice, Decision }
 import ./scenario { Scenario }
 import ./spans { Span }

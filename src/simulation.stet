@@ -1,4 +1,5 @@
 // Drives the two nodes and the link, a minute at a time.
+import ./base { Base }
 import ./chain { ChainId, Site }
 import ./ledger { Publication }
 import ./network { Network }
@@ -10,19 +11,20 @@ import ./units { Minutes }
 pub type Simulation {
   pub readonly scenario: Scenario,
   pub readonly now: Minutes = 0,
-  pub readonly base: Node,
+  pub readonly base: Base,
   pub readonly mainland: Node,
   pub readonly link: Network,
-  speeds: Map<Site, Timeline>,
+  base_speeds: Timeline,
+  mainland_speeds: Timeline,
   link_speeds: Timeline,
   collections: Map<Minutes, List<ChainId>>,  // the chains whose datasets appear in each minute
   settled: Size = 0,                         // every chain with a lower id is published or expired
 }
   // The two ledgers are at different sites, and both know where each chain's readers are.
-  claim @base.site == :base and @mainland.site == :mainland
-  claim @base.ledger.readers == @scenario.setup.chains.map(each => each.readers)
-  claim @mainland.ledger.readers == @base.ledger.readers
-  claim @base.setup == @scenario.setup and @mainland.setup == @scenario.setup
+  claim @base.node.site == :base and @mainland.site == :mainland
+  claim @base.node.ledger.readers == @scenario.setup.chains.map(each => each.readers)
+  claim @mainland.ledger.readers == @base.node.ledger.readers
+  claim @base.node.setup == @scenario.setup and @mainland.setup == @scenario.setup
 
   // In every minute, all that's sent each way fits in an open window beside its reserve.
   claim every to: Site, minute: Int {
@@ -66,10 +68,11 @@ fn Simulation.new(take given: Scenario, seed: Int) -> Simulation {
   for id, each in given.setup.chains { collections.get_or_insert(each.collected, []).push(id) }
 
   Simulation {
-    base: Node(:base, given.setup),
+    base: Base(given.setup),
     mainland: Node(:mainland, given.setup),
     link: Network(given.trouble, seed),
-    speeds: Map.of(Site.all, site => (site, given.trouble.speed_timeline(:machines(site)))),
+    base_speeds: given.trouble.speed_timeline(:machines(:base)),
+    mainland_speeds: given.trouble.speed_timeline(:machines(:mainland)),
     link_speeds: given.trouble.speed_timeline(:link),
     collections,
     scenario: given,
@@ -77,25 +80,25 @@ fn Simulation.new(take given: Scenario, seed: Int) -> Simulation {
 }
 
 pub fn Simulation.node_at(self, site: Site) -> read Node {
-  if site == :base { @base } else { @mainland }
+  if site == :base { @base.node } else { @mainland }
 }
 
 pub fn Simulation.all_published(self) -> List<Publication> {
   // In any run, the two sites have published at most one result for a chain between them.
   claim every id: ChainId { result.count(entry => entry.chain == id) <= 1 } by {
     // The claims on Simulation make its ledgers the pair that this lemma needs.
-    ledger.one_result_in_all(@base.ledger, @mainland.ledger, id)
+    ledger.one_result_in_all(@base.node.ledger, @mainland.ledger, id)
   }
 
   // None was published after its expiry.
   claim every entry in result { @scenario.setup.chains[entry.chain].lasts_until(entry.at) }
 
-  @base.ledger.entries + @mainland.ledger.entries
+  @base.node.ledger.entries + @mainland.ledger.entries
 }
 
 pub fn Simulation.publication(self, id: ChainId) -> Publication? {
   // Looking only at the readers' site misses nothing.
-  claim every entry in @base.ledger.entries + @mainland.ledger.entries {
+  claim every entry in @base.node.ledger.entries + @mainland.ledger.entries {
     (entry.chain == id) == (result == entry)
   }
 
@@ -123,11 +126,13 @@ fn Simulation.run_nodes(edit self) {
     for id in ids { @base.collect(id) }
   }
 
-  scheduled = @scenario.setup.timetable.pass_at(@now)
   link_speed = @link_speeds.level_at(@now)
+  @base.begin_minute(@now, @base_speeds.level_at(@now), link_speed)
+  _ = @mainland.begin_minute(@now, @mainland_speeds.level_at(@now))
+
+  scheduled = @scenario.setup.timetable.pass_at(@now)
   for site in Site.all {
-    edit running = if site == :base { @base } else { @mainland }
-    running.begin_minute(@now, @speeds[site].level_at(@now), link_speed)
+    edit running = if site == :base { @base.node } else { @mainland }
     if scheduled is some(pass)
         and running.transmit(@now, pass.window.at_speed(link_speed)) is some(frame) {
       @link.send(site.other(), frame, pass)
@@ -141,7 +146,9 @@ fn Simulation.run_nodes(edit self) {
 
 fn Simulation.deliver_frames(edit self) {
   for delivery in take @link.deliver(@now) {
-    edit receiver = if delivery.to == :base { @base } else { @mainland }
-    receiver.receive(@now, delivery.frame)
+    match delivery.to {
+      :base => @base.receive(@now, delivery.frame)
+      :mainland => _ = @mainland.receive(@now, delivery.frame)
+    }
   }
 }

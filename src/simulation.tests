@@ -24,7 +24,7 @@ const chore =
 
 // Each of the base's decisions but the chore's, as its time, its reason and the split that it
 // chose.
-fn Simulation.choices(self) -> List<(Int, node.Reason, Int)> {
+fn Simulation.choices(self) -> List<(Int, base.Reason, Int)> {
   @base.decisions
     .filter(logged => @scenario.setup.chains[logged.decision.chain].name != "chore")
     .map(logged => (Int(logged.at), logged.reason, Int(logged.decision.chosen.split)))
@@ -213,7 +213,7 @@ test "both sites finish a step after a lost receipt, and readers on the mainland
     """)
   ended.go_on_for(2880)
   expect ended.choices() == [(60, :new_dataset, 0), (75, :window_lost, 1)]
-  expect ended.base.finished_steps[0] == [node.FinishedStep { step: 0, at: finish }]
+  expect ended.base.node.finished_steps[0] == [node.FinishedStep { step: 0, at: finish }]
   expect ended.all_published() == [Publication { chain: 0, at: 90, computed_at: :mainland }]
 }
 
@@ -272,7 +272,7 @@ test "spare work for mainland readers sends nothing until a review changes the p
     step map base=141m mainland=20m output=1kB
     outage at=119m for=1m
     """)
-  expect ended.base.finished_steps[0] == [node.FinishedStep { step: 0, at: 141 }]
+  expect ended.base.node.finished_steps[0] == [node.FinishedStep { step: 0, at: 141 }]
   expect ended.choices() == [(0, :new_dataset, 0), (1501, :contact_made, 1)]
   expect ended.all_published() == [Publication { chain: 0, at: 1502, computed_at: :base }]
 }
@@ -286,7 +286,7 @@ test "planned work of low priority comes before spare work of high priority" {
     step mean base=30m mainland=1m output=1kB
     """)
   expect ended.publication(1)?.at == 30
-  expect ended.base.finished_steps[0] == [node.FinishedStep { step: 0, at: 40 }]
+  expect ended.base.node.finished_steps[0] == [node.FinishedStep { step: 0, at: 40 }]
 }
 
 test "a result is published exactly at its expiry and no later, however it reaches its readers" {
@@ -525,7 +525,7 @@ test "in a storm, the base plans, computes and sends just as a plain version doe
     expect running.base.decisions == plain.decisions
   }
 
-  expect running.base.finished_steps == plain.finished_steps
+  expect running.base.node.finished_steps == plain.finished_steps
 }
 
 test "whatever the link does, readers at a base with machines to spare wait no longer than it takes" (
@@ -545,7 +545,7 @@ test "whatever the link does, readers at a base with machines to spare wait no l
 test "in a storm, the base never finishes more work than its machines had time for" (seed: Int) {
   world = worlds.stormy(seed)
   var done = List<(Int, Int)>()  // when each step ended, and how long it takes
-  for id, finished in run(world, seed).base.finished_steps {
+  for id, finished in run(world, seed).base.node.finished_steps {
     for each in finished {
       done.push((each.at, world.setup.chains[id].steps[each.step].base_time))
     }

@@ -18,7 +18,8 @@ pub type Workload {
   site: Site,
   active: List<Job> = [],  // the most urgent first
   dormant: List<Job> = [],
-  closed: List<Bool>,                  // indexed by ChainId
+  closed: List<Bool>,  // indexed by ChainId
+  pub readonly closed_count: Int = 0,
   next_expiry: Int = Int.max_value(),  // no active job expires before this
 }
 
@@ -55,19 +56,18 @@ fn Workload.add(edit self, take added: Job) {
   @active.insert(@position_of(added.id), added)
 }
 
-// Closes a chain whose result came from the other site, or was published there. Returns whether
-// that's news.
-pub fn Workload.close(edit self, id: ChainId) -> Bool {
-  if replace(edit @closed[id], true) { return false }
+// Notes that the chain's result is published. A site may be told that many times.
+pub fn Workload.close(edit self, id: ChainId) {
+  if replace(edit @closed[id], true) { return }
+  @closed_count += 1
   @active.retain(each => each.id != id or each.published_at is not none)
-  true
 }
 
 // Closes a chain whose result this site has just computed and published.
 pub fn Workload.close_own(edit self, id: ChainId, now: Minutes) {
-  edit published = @active[@position_of(id)]
+  edit published = @active.first_where(each => each.id == id) else panic("it has just been run")
   if not published.uploads.is_empty() { published.published_at = now }
-  _ = @close(id)
+  @close(id)
   @set_dormant_aside()
 }
 
