@@ -16,10 +16,17 @@ fn Calendar.index_at(self, at: Int) -> Int {
   @levels.partition_point(level => level.start <= at) - 1
 }
 
+// Whether a booking from here would just make the last queue longer, as most of a link's do.
+fn Calendar.joins_last_queue(self, from: Int) -> Bool {
+  last = @levels.size - 1
+  @capacity == 1 and last > 0 and @levels[last - 1].start <= from <= @levels[last].start
+}
+
 // Where the earliest free spans from `from` on that add up to `amount` would end.
 pub fn Calendar.end_of(self, from: Int, amount: Int) -> Int {
   require amount > 0
 
+  if @joins_last_queue(from) { return @levels[@levels.size - 1].start + amount }
   var left = amount, index = @index_at(from)
   loop {
     if @levels[index].busy < @capacity {
@@ -36,11 +43,9 @@ pub fn Calendar.end_of(self, from: Int, amount: Int) -> Int {
 // Takes all the room that there is from `from` to just before `until`.
 pub fn Calendar.book(edit self, from: Int, until: Int) {
   if until <= from { return }
-
-  // Most bookings of a link just make its last queue longer.
-  end = @levels.size - 1
-  if @capacity == 1 and end > 0 and @levels[end - 1].start <= from <= @levels[end].start {
-    @levels[end].start = max(@levels[end].start, until)
+  if @joins_last_queue(from) {
+    edit idle = @levels[@levels.size - 1]
+    idle.start = max(idle.start, until)
     return
   }
 

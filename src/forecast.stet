@@ -31,12 +31,18 @@ pub data Outlook {
 
 // A machine's calendar counts minutes. A link's counts bytes, as `Capacity.payload_before` does.
 // Both are in the order of `Site.all`.
-pub type Forecast { outlook: Outlook, machines: [Calendar; 2], link_to: [Calendar; 2] }
+pub type Forecast {
+  outlook: Outlook,
+  machines: [Calendar; 2],
+  link_to: [Calendar; 2],
+  link_start: Int,  // the place in a link's calendar of `outlook.link_from`
+}
 
 pub fn Route.link_bytes(self) -> Int { @bytes_north + @bytes_south }
 
 pub fn Forecast.new(setup: Setup, take outlook: Outlook) -> Forecast {
   Forecast {
+    link_start: outlook.link.payload_before(outlook.link_from),
     outlook,
     machines: [Calendar(setup.base_machines), Calendar(setup.mainland_machines)],
     link_to: [Calendar(1), Calendar(1)],
@@ -54,6 +60,26 @@ pub fn Forecast.finish_of(self, route: Route) -> Minutes? {
   @ship(computed, :base, route.bytes_south)
 }
 
+// Whether a transfer would reach the base no later than the base could do this work from `now`.
+// That's quicker to find than when it would arrive.
+pub fn Forecast.comes_south_first(
+  self,
+  start: Minutes,
+  bytes: Int,
+  now: Minutes,
+  work: Work,
+) -> Bool {
+  claim if @finish_of(Route { start, bytes_south: bytes }) returns arrived
+      and @finish_of(Route { start: now, at_base: work }) returns computed {
+    result == (if computed is some(due) { arrived is some(minute) and minute <= due })
+  }
+
+  due = @compute(now, :base, work) else return true
+  if bytes == 0 { return start <= due }
+  end = @link_to[Int(Site.base)].end_of(@link_position(start), bytes)
+  end <= @outlook.link.payload_before(due)
+}
+
 // When the other site would hear news that's ready to go at this minute.
 pub fn Forecast.heard_by(self, ready: Minutes) -> Minutes? {
   @outlook.link.minute_reaching(@link_position(ready) + 1)
@@ -62,20 +88,27 @@ pub fn Forecast.heard_by(self, ready: Minutes) -> Minutes? {
 // Books what the route does before `until`, even if it can't be finished. Since that's never past
 // the horizon, the end of a queue fits in an Int however long it is.
 pub fn Forecast.book(edit self, route: Route, until: Minutes = horizon) {
-  var ready = @book_machine(route.start, :base, route.at_base, until) else return
-  if @book_link(ready, :mainland, route.bytes_north, until) is some(end) {
-    ready = @outlook.link.minute_reaching(end) else return
-  }
+  reduced = @book_machine(route.start, :base, route.at_base, until) else return
+  arrived = @book_link(reduced, :mainland, route.bytes_north, until) else return
+  computed = @book_machine(arrived, :mainland, route.on_mainland, until) else return
 
-  ready = @book_machine(ready, :mainland, route.on_mainland, until) else return
-  _ = @book_link(ready, :base, route.bytes_south, until)
+  // Nothing waits for the last leg, so no time is spent on finding the minute that it ends.
+  if route.bytes_south > 0 { _ = @queue_bytes(computed, :base, route.bytes_south, until) }
 }
 
-pub inline fn Forecast.compute(self, ready: Minutes, site: Site, work: Work) -> Minutes? {
+// This and `ship` return when a leg that's ready at this minute ends, or none if it never does.
+// It's inline because it runs for each queued result in every minute.
+inline fn Forecast.compute(self, ready: Minutes, site: Site, work: Work) -> Minutes? {
   if work.steps.is_empty() { return ready }
   Minutes.of(@machines[Int(site)].end_of(ready, try @minutes_for(site, work)))
 }
 
+fn Forecast.ship(self, ready: Minutes, to: Site, bytes: Int) -> Minutes? {
+  if bytes == 0 { return ready }
+  @outlook.link.minute_reaching(@link_to[Int(to)].end_of(@link_position(ready), bytes))
+}
+
+// This and `book_link` return the same as `compute` and `ship` would have.
 fn Forecast.book_machine(
   edit self,
   ready: Minutes,
@@ -89,7 +122,21 @@ fn Forecast.book_machine(
   Minutes.of(end)
 }
 
+fn Forecast.book_link(edit self, ready: Minutes, to: Site, bytes: Int, until: Minutes) -> Minutes? {
+  if bytes == 0 { return ready }
+  @outlook.link.minute_reaching(@queue_bytes(ready, to, bytes, until))
+}
+
+// Books a transfer, and returns the place in the link's calendar where it ends.
+fn Forecast.queue_bytes(edit self, ready: Minutes, to: Site, bytes: Int, until: Minutes) -> Int {
+  from = @link_position(ready)
+  end = @link_to[Int(to)].end_of(from, bytes)
+  @link_to[Int(to)].book(from, min(end, @outlook.link.payload_before(until)))
+  end
+}
+
 // Each step is rounded up to a minute. Returns none if the site's machines have stopped.
+// It's inline for the same reason as `compute`.
 inline fn Forecast.minutes_for(self, site: Site, work: Work) -> Int? {
   speed = if site == :base { @outlook.base_speed } else { @outlook.mainland_speed }
   if speed == 0 { return none }
@@ -97,38 +144,7 @@ inline fn Forecast.minutes_for(self, site: Site, work: Work) -> Int? {
     + work.steps[1..].sum(step => step.work_at(site).ceil_div(speed))
 }
 
-fn Forecast.ship(self, ready: Minutes, to: Site, bytes: Int) -> Minutes? {
-  if bytes == 0 { return ready }
-  @outlook.link.minute_reaching(@link_to[Int(to)].end_of(@link_position(ready), bytes))
-}
-
-// Whether a transfer would reach the base by `due`, which is quicker to find than when it would.
-pub inline fn Forecast.comes_south_by(self, start: Minutes, bytes: Int, due: Minutes) -> Bool {
-  claim if @finish_of(Route { start, bytes_south: bytes }) returns finish {
-    result == (finish is some(minute) and minute <= due)
-  }
-
-  if bytes == 0 { return start <= due }
-  end = @link_to[Int(Site.base)].end_of(@link_position(start), bytes)
-  end <= @outlook.link.payload_before(due)
-}
-
-// Returns where the transfer ends in the link's calendar, or none if it has nothing to send.
-pub inline fn Forecast.book_link(
-  edit self,
-  ready: Minutes,
-  to: Site,
-  bytes: Int,
-  until: Minutes,
-) -> Int? {
-  if bytes == 0 { return none }
-  from = @link_position(ready)
-  end = @link_to[Int(to)].end_of(from, bytes)
-  @link_to[Int(to)].book(from, min(end, @outlook.link.payload_before(until)))
-  end
-}
-
 // The first place in a link's calendar that can be used from this minute on.
-inline fn Forecast.link_position(self, ready: Minutes) -> Int {
-  @outlook.link.payload_before(max(ready, @outlook.link_from))
+fn Forecast.link_position(self, ready: Minutes) -> Int {
+  if ready <= @outlook.link_from { @link_start } else { @outlook.link.payload_before(ready) }
 }

@@ -129,7 +129,8 @@ pub fn Job.hear(edit self, status: Status, as_of: Minutes) -> Bool {
 }
 
 // Stops waiting for what was sent from `first` to just before `until`, and returns whether any of
-// it now has to be sent again.
+// it now has to be sent again. It's inline because each frame calls it for every job, and few have
+// anything in flight.
 pub inline fn Job.write_off(edit self, first: Int, until: Int) -> Bool {
   var has_lost_data = false
   for _, edit upload in @uploads {

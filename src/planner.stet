@@ -15,25 +15,26 @@ pub data Decision { chain: ChainId, dropped: Choice?, chosen: Choice }
 pub fn review(edit jobs: [Job], take forecast: Forecast, now: Minutes) -> List<Decision> {
   var decisions = List<Decision>()
   for edit each in jobs {
-    // A chain holds others up only until it expires, and the forecast ends at the horizon.
-    until = min(each.chain.expiry() else horizon, horizon)
-    if keeps_waiting(each, forecast, now) and each.peer is some(peer) {
-      _ = forecast.book_link(peer.as_of, :base, result_bytes_left(each), until)
-      continue
-    }
-
-    if each.published_at is none and decide(edit each, forecast, now) is some(decision) {
+    needs_deciding = each.published_at is none and not keeps_waiting(each, forecast, now)
+    if needs_deciding and decide(edit each, forecast, now) is some(decision) {
       decisions.push(decision)
     }
 
-    if leftover_route(each) is some(leftover) {
-      forecast.book(leftover, min(leftover_ends(each, forecast, now) else until, until))
-    }
-
-    forecast.book(route_for(each, each.goal(), now), until)
+    book(each, edit forecast, now)
   }
 
   decisions
+}
+
+// Books all that the chain will use, so that less urgent ones are estimated around it.
+fn book(job: Job, edit forecast: Forecast, now: Minutes) {
+  // A chain holds others up only until it expires, and the forecast ends at the horizon.
+  until = min(job.chain.expiry() else horizon, horizon)
+  if leftover_route(job) is some(leftover) {
+    forecast.book(leftover, min(leftover_ends(job, forecast, now) else until, until))
+  }
+
+  forecast.book(route_for(job, job.goal(), now), until)
 }
 
 // Whether the plan only needs its result to come south, and the base couldn't compute it sooner. A
@@ -53,8 +54,12 @@ fn keeps_waiting(job: Job, forecast: Forecast, now: Minutes) -> Bool {
   last = job.chain.last_stage()
   if not job.is_awaiting_result() or job.goal() >= last or job.has_to_ship(last) { return false }
   (some(progress), some(peer)) = (job.progress, job.peer) else return false
-  computed = forecast.compute(now, :base, work_left(job, progress, last)) else return true
-  forecast.comes_south_by(peer.as_of, result_bytes_left(job), computed)
+  forecast.comes_south_first(
+    peer.as_of,
+    result_bytes_left(job),
+    now,
+    work_left(job, progress, last),
+  )
 }
 
 fn decide(edit job: Job, forecast: Forecast, now: Minutes) -> Decision? {
@@ -138,6 +143,7 @@ fn leftover_route(job: Job) -> Route? {
   // A review misses nothing by leaving out the dormant jobs.
   claim if job.is_dormant() { result is none }
 
+  if job.is_handed_over(job.goal()) { return none }  // That's this plan's route too.
   for stage in reverse 0..job.goal() {
     if route_with_mainland(job, stage) is some(route) { return route }
   }
