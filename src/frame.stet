@@ -32,3 +32,8 @@ pub fn Frame.lists(self, id: ChainId) -> Bool {
 pub fn Frame.data_bytes(self) -> Int { @chunks.sum(chunk => chunk.span.size()) }
 
 pub fn Frame.size(self) -> Int { header_bytes + @data_bytes() }
+
+// What the claims take a frame to cost. It's apart from `Frame.size`, so no slip can change both.
+pub spec fn bytes_in(frame: Frame) -> Int {
+  header_bytes + frame.chunks.sum(chunk => chunk.span.size())
+}

@@ -1,10 +1,10 @@
 // The simulated satellite link. It loses, delays and repeats frames, and meters what's sent.
 import random
 import ./chain { ChainId, Site }
-import ./frame { Frame }
+import ./frame { Frame, bytes_in }
 import ./scenario { Noise, Trouble }
 import ./timeline { Timeline }
-import ./timetable { Pass, header_bytes }
+import ./timetable { Pass }
 import ./units { Minutes, Percent }
 
 const max_extra_delay = 10
@@ -35,10 +35,6 @@ pub type Network {
   // No frame gets onto the link without being counted.
   claim every delivery in @in_flight { @history.has(transmission(delivery.to, delivery.frame)) }
 
-pub spec fn bytes_in(frame: Frame) -> Int {
-  header_bytes + frame.chunks.sum(chunk => chunk.span.size())
-}
-
 spec fn transmission(to: Site, frame: Frame) -> Transmission {
   Transmission { to, minute: frame.sent_at, bytes: bytes_in(frame) }
 }
@@ -57,10 +53,7 @@ pub fn Network.is_down(self, minute: Minutes) -> Bool { @weather.level_at(minute
 // Unless something goes wrong, the frame arrives as the next minute begins.
 pub fn Network.send(edit self, to: Site, frame: Frame, pass: Pass) {
   // Any frame fits beside the reserve at the timetable's rate. Simulation's claims cover slowdowns.
-  proved require header_bytes
-      + frame.chunks.sum(chunk => chunk.span.size())
-      + 60 * pass.window.reserved
-    <= 60 * pass.window.rate
+  proved require bytes_in(frame) + 60 * pass.window.reserved <= 60 * pass.window.rate
 
   claim every site: Site, minute: Int {
     added = if site == to and minute == frame.sent_at { bytes_in(frame) } else { 0 }

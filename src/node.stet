@@ -5,7 +5,7 @@
 import ./chain { ChainId, Site, full_speed }
 import ./contact { Change, Contact }
 import ./forecast { Forecast }
-import ./frame { Chunk, Frame, Progress, Status }
+import ./frame { Chunk, Frame, Progress, Status, bytes_in }
 import ./job { Job }
 import ./ledger { Ledger, Publication }
 import ./machines
@@ -143,9 +143,7 @@ pub fn Node.transmit(edit self, now: Minutes, window: Window) -> Frame? {
   claim @jobs_last_until(now + 1)
   claim (result is none) == (window.spare() < header_bytes)
   claim if result is some(sent) { sent.sent_at == now }
-  claim if result is some(sent) {
-    header_bytes + sent.chunks.sum(chunk => chunk.span.size()) <= window.spare()
-  }
+  claim if result is some(sent) { bytes_in(sent) <= window.spare() }
 
   // None of an expired chain's data is sent.
   claim if result is some(sent) {
