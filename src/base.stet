@@ -1,9 +1,9 @@
 // The base is a node that also plans, since it holds every dataset and all that has been made from
 // them there. This module says when it reviews its plans, and planner.stet says how.
-import ./capacity { Capacity }
 import ./chain { ChainId, full_speed }
 import ./forecast { Forecast, Outlook }
 import ./frame { Frame }
+import ./link_room { LinkRoom }
 import ./node { Node }
 import ./planner { Decision }
 import ./scenario { Setup }
@@ -31,7 +31,7 @@ pub data LoggedDecision { at: Minutes, reason: Reason, decision: Decision }
 pub type Base {
   pub node: Node,
   link_speed: Percent = full_speed,
-  capacities: Map<Percent, Frozen<Capacity>> = Map(),  // the link's, at each speed so far
+  link_rooms: Map<Percent, Frozen<LinkRoom>> = Map(),  // at each of the link's speeds so far
   closed_count: Int = 0,                               // the node's, as the latest minute began
   review_reason: Reason? = none,
   pub readonly decisions: List<LoggedDecision> = [],
@@ -84,9 +84,9 @@ fn Base.review(edit self, now: Minutes, reason: Reason) {
   outlook = Outlook {
     base_speed: @node.speed,
     mainland_speed: @node.peer_speed(),
-    link: @capacities.get_or_insert_by(
+    link: @link_rooms.get_or_insert_by(
       @link_speed,
-      () => Frozen.of(Capacity(@node.setup.timetable, @link_speed)),
+      () => Frozen.of(LinkRoom(@node.setup.timetable, @link_speed)),
     ),
     link_from: @node.contact.usable_from(now),
   }

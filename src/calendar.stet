@@ -1,4 +1,4 @@
-// The bookings on something that can serve a fixed number of jobs at once.
+// The bookings on something that can serve a fixed number of jobs at once, which is its capacity.
 
 // This many are in use from `start` until the next level begins.
 data Level { start: Int, busy: Int }

@@ -48,11 +48,11 @@ pub spec fn Chain.lasts_until(self, time: Int) -> Bool {
 
 pub fn Chain.expiry(self) -> Int? { @collected + try @expires }
 
-// Whether the sites have dropped the chain by this time.
-pub fn Chain.has_expired(self, now: Minutes) -> Bool { @expiry() is some(expiry) and expiry <= now }
+// This is true from the minute of the expiry, which is when the sites drop the chain.
+pub fn Chain.expires_by(self, now: Minutes) -> Bool { @expiry() is some(expiry) and expiry <= now }
 
-// A result, data or news still counts if it arrives exactly at the expiry.
-pub fn Chain.is_too_late(self, arrival: Minutes) -> Bool {
+// This is true a minute later, since a result, data or news counts if it arrives at the expiry.
+pub fn Chain.expires_before(self, arrival: Minutes) -> Bool {
   @expiry() is some(expiry) and expiry < arrival
 }
 

@@ -4,8 +4,8 @@
 // held up by more urgent ones, and booking the chains in that order predicts what the nodes will
 // do.
 import ./calendar { Calendar }
-import ./capacity { Capacity }
 import ./chain { Site, Step }
+import ./link_room { LinkRoom }
 import ./scenario { Setup }
 import ./units { Minutes, Percent, horizon }
 
@@ -25,11 +25,11 @@ pub data Route {
 pub data Outlook {
   base_speed: Percent,
   mainland_speed: Percent,
-  link: Frozen<Capacity>,  // at its present speed
+  link: Frozen<LinkRoom>,  // at its present speed
   link_from: Minutes,
 }
 
-// A machine's calendar counts minutes. A link's counts bytes, as `Capacity.payload_before` does.
+// A machine's calendar counts minutes. A link's counts bytes, as `LinkRoom.payload_before` does.
 // Both are in the order of `Site.all`.
 pub type Forecast {
   outlook: Outlook,

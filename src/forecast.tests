@@ -9,7 +9,7 @@ const a_setup = Setup {
 }
 
 fn calm() -> Outlook {
-  link = Frozen.of(Capacity(a_setup.timetable, 100))
+  link = Frozen.of(LinkRoom(a_setup.timetable, 100))
   Outlook { base_speed: 100, mainland_speed: 100, link, link_from: 0 }
 }
 
@@ -44,7 +44,7 @@ test "a slow machine rounds each step up to a minute, and a stopped one never fi
 
 // When this much data would have crossed a link that keeps this speed.
 fn shipped_by(link_speed: Percent, bytes: Int) -> Minutes? {
-  link = Frozen.of(Capacity(a_setup.timetable, link_speed))
+  link = Frozen.of(LinkRoom(a_setup.timetable, link_speed))
   Forecast(a_setup, Outlook { ..calm(), link }).finish_of(south(bytes))
 }
 
@@ -91,17 +91,17 @@ test "in a queue of any length, a transfer ends just if the link can carry it in
   var rng = random.new(seed)
   rate = rng.between(100, [1000, 10_000_000_000][rng.below(2)])
   window = Window { opens: 0, length: rng.between(1, 1440), rate, reserved: 0 }
-  link = Frozen.of(Capacity(Timetable { windows: [window] }, 100))
+  link = Frozen.of(LinkRoom(Timetable { windows: [window] }, 100))
   var forecast = Forecast(a_setup, Outlook { ..calm(), link })
 
   // The queue grows until its bytes are past counting in 64 bits.
-  capacity = horizon / 1440 * window.length * (60 * rate - 1000)
+  room = horizon / 1440 * window.length * (60 * rate - 1000)
   var queued: i128 = 0
   while queued <= Int.max_value() {
     bytes = 1_000_000_000_000_000 - rng.below(2) * rng.below(1_000_000_000_000_000)
     queued += bytes
     transfer = north(bytes)
-    expect (forecast.finish_of(transfer) is not none) == (queued <= capacity)
+    expect (forecast.finish_of(transfer) is not none) == (queued <= room)
     forecast.book(transfer)
   }
 }

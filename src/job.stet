@@ -52,7 +52,7 @@ pub fn Job.is_awaiting_result(self) -> Bool {
 pub fn Job.is_dormant(self) -> Bool {
   @published_at is not none
     and @peer is none
-    and @uploads.all((_, upload) => upload.last_sent_at() is none)
+    and @uploads.all((_, upload) => not upload.has_pieces_in_flight())
 }
 
 pub fn Job.wants_machine(self) -> Bool {
@@ -134,7 +134,7 @@ pub fn Job.hear(edit self, status: Status, as_of: Minutes) -> Bool {
 pub inline fn Job.write_off(edit self, first: Int, until: Int) -> Bool {
   var has_lost_data = false
   for _, edit upload in @uploads {
-    if upload.last_sent_at() is none { continue }
+    if not upload.has_pieces_in_flight() { continue }
     unsent = upload.unsent_bytes()
     upload.write_off(first, until)
     if upload.unsent_bytes() > unsent { has_lost_data = true }

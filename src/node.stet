@@ -81,7 +81,7 @@ pub fn Node.replan(edit self, take forecast: Forecast, now: Minutes) -> List<Dec
 
 pub fn Node.receive(edit self, now: Minutes, take frame: Frame) -> Heard {
   for id in frame.published {
-    if not @setup.chains[id].is_too_late(now) { @workload.close(id) }
+    if not @setup.chains[id].expires_before(now) { @workload.close(id) }
   }
 
   for chunk in frame.chunks { @receive_data(now, chunk) }
@@ -100,7 +100,7 @@ pub fn Node.receive(edit self, now: Minutes, take frame: Frame) -> Heard {
 
 fn Node.receive_data(edit self, now: Minutes, chunk: Chunk) {
   id = chunk.chain
-  if @workload.is_closed(id) or @setup.chains[id].is_too_late(now) { return }
+  if @workload.is_closed(id) or @setup.chains[id].expires_before(now) { return }
   edit receiving = @workload.open(id, @setup.chains[id])
   had_result = receiving.has_result()
   receiving.receive(chunk.stage, chunk.span)

@@ -1,6 +1,6 @@
-import ./capacity { Capacity }
 import ./forecast { Outlook }
 import ./frame { Status }
+import ./link_room { LinkRoom }
 import ./samples { job_at_base }
 import ./scenario { Setup }
 import ./spans { Span }
@@ -9,7 +9,7 @@ import ./timetable { Timetable, Window }
 // The link is always open, and carries 5,000 bytes of data a minute.
 fn forecast_with(base_speed: units.Percent) -> Forecast {
   window = Window { opens: 0, length: 1440, rate: 100, reserved: 0 }
-  link = Frozen.of(Capacity(Timetable { windows: [window] }, 100))
+  link = Frozen.of(LinkRoom(Timetable { windows: [window] }, 100))
   Forecast(Setup {}, Outlook { base_speed, mainland_speed: 100, link, link_from: 0 })
 }
 

@@ -176,7 +176,7 @@ fn outcome(subject: Chain, reached: Minutes?, run_end: Minutes) -> Outcome {
     return if minute <= subject.deadline() { :on_time } else { :late }
   }
 
-  if subject.has_expired(run_end) { return :expired }
+  if subject.expires_by(run_end) { return :expired }
   if subject.deadline() <= run_end { :overdue } else { :unfinished }
 }
 

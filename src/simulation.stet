@@ -108,7 +108,7 @@ pub fn Simulation.publication(self, id: ChainId) -> Publication? {
 
 fn Simulation.is_finished(edit self) -> Bool {
   while @scenario.setup.chains.get(@settled) is some(next) {
-    if not next.has_expired(@now) and @publication(@settled) is none { return false }
+    if not next.expires_by(@now) and @publication(@settled) is none { return false }
     @settled += 1
   }
 

@@ -1,4 +1,4 @@
-// Ranges of bytes or minutes, and sets of bytes that are made of them.
+// Ranges of bytes, and sets of bytes that are made of them.
 
 // It includes `start`, and stops short of `end`.
 pub data Span { start: Int, end: Int } where 0 <= start < end

@@ -44,7 +44,7 @@ pub fn Upload.unsent_bytes(self) -> Int {
   @size - @sent().count()
 }
 
-pub fn Upload.is_confirmed(self) -> Bool { @confirmed.first_gap(@size) is none }
+pub fn Upload.has_pieces_in_flight(self) -> Bool { not @in_flight.is_empty() }
 
 // When the latest piece that's still in flight was sent.
 pub fn Upload.last_sent_at(self) -> Minutes? { @in_flight.last()?.sent_at }

@@ -10,7 +10,7 @@ test "only the piece that was lost is sent again" {
   expect upload.next_piece(100, 1) == Span { start: 100, end: 200 }
   expect upload.next_piece(100, 2) == Span { start: 200, end: 250 }
   expect upload.next_piece(100, 3) is none
-  expect upload.unsent_bytes() == 0 and not upload.is_confirmed()
+  expect upload.unsent_bytes() == 0 and upload.confirmed.count() == 0
 
   upload.confirm(receipt([Span { start: 0, end: 100 }, Span { start: 200, end: 250 }]))
   upload.write_off(0, 3)
@@ -18,7 +18,7 @@ test "only the piece that was lost is sent again" {
   expect upload.next_piece(500, 4) == Span { start: 100, end: 200 }
 
   upload.confirm(receipt([Span { start: 0, end: 250 }]))
-  expect upload.is_confirmed()
+  expect upload.confirmed.spans == [Span { start: 0, end: 250 }]
 }
 
 test "a piece is written off only if it was sent in that time" {

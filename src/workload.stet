@@ -89,7 +89,7 @@ fn Workload.set_dormant_aside(edit self) {
 pub fn Workload.keep_listed(edit self, newest: Frame, now: Minutes) {
   @active.retain(each => each.published_at is none or newest.lists(each.id))
   while @dormant.pop() is some(each) {
-    if newest.lists(each.id) and not each.chain.is_too_late(now) { @add(each) }
+    if newest.lists(each.id) and not each.chain.expires_before(now) { @add(each) }
   }
 }
 
@@ -98,6 +98,6 @@ pub fn Workload.drop_expired(edit self, now: Minutes) {
   claim @active == (old @active).filter(each => each.chain.lasts_until(now + 1))
 
   if now < @next_expiry { return }
-  @active.retain(each => not each.chain.has_expired(now))
+  @active.retain(each => not each.chain.expires_by(now))
   @next_expiry = @active.filter_map(each => each.chain.expiry()).min() else Int.max_value()
 }

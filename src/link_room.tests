@@ -7,7 +7,7 @@ test "the totals agree with adding up each minute" {
   morning = Window { opens: 120, length: 60, rate: 150, reserved: 50 }
   midnight = Window { opens: 1410, length: 90, rate: 50, reserved: 0 }
   given = Timetable { windows: each([midnight, morning], [Window { ..midnight, length: 1440 }]) }
-  link = Capacity(given, 100)
+  link = LinkRoom(given, 100)
   var total = 0
   for minute in 0..3 * minutes_per_day {
     expect link.payload_before(minute) == total
@@ -19,7 +19,7 @@ test "the totals agree with adding up each minute" {
   }
 }
 
-expect Capacity(Timetable {}, 100).minute_reaching(1) is none
+expect LinkRoom(Timetable {}, 100).minute_reaching(1) is none
 
 test "a timetable has the same room in each minute of the first day as of the next" (
   seed: Int,
@@ -28,7 +28,7 @@ test "a timetable has the same room in each minute of the first day as of the ne
   var rng = random.new(seed), total = 0
   setup = worlds.setup(edit rng, 0)
   speed = each(100, slow)
-  link = Capacity(setup.timetable, speed)
+  link = LinkRoom(setup.timetable, speed)
   slowed = model.slowed(setup, speed)
   for minute in 0..2 * minutes_per_day {
     expect link.payload_before(minute) == total

@@ -4,11 +4,11 @@ import ./timetable { Timetable }
 import ./units { Minutes, Percent, horizon, minutes_per_day }
 
 // There's a total for the start of each of the day's minutes, and one for its end.
-pub type Capacity { totals: List<Int> }
+pub type LinkRoom { totals: List<Int> }
   claim @totals.size == minutes_per_day + 1 and @totals[0] == 0
   claim every later in 0..@totals.size, earlier in 0..later { @totals[earlier] <= @totals[later] }
 
-pub fn Capacity.new(given: Timetable, speed: Percent) -> Capacity {
+pub fn LinkRoom.new(given: Timetable, speed: Percent) -> LinkRoom {
   var payloads = List<Size>.filled(minutes_per_day, 0)
   for window in given.windows {
     payload = window.at_speed(speed).payload()
@@ -19,18 +19,18 @@ pub fn Capacity.new(given: Timetable, speed: Percent) -> Capacity {
 
   var totals: List<Int> = [0]
   for minute, payload in payloads { totals.push(totals[minute] + payload) }
-  Capacity { totals }
+  LinkRoom { totals }
 }
 
-fn Capacity.per_day(self) -> Int { @totals[minutes_per_day] }
+fn LinkRoom.per_day(self) -> Int { @totals[minutes_per_day] }
 
 // The data that could have been sent one way before this minute, if nothing went wrong.
-pub fn Capacity.payload_before(self, minute: Minutes) -> Int {
+pub fn LinkRoom.payload_before(self, minute: Minutes) -> Int {
   minute / minutes_per_day * @per_day() + @totals[minute % minutes_per_day]
 }
 
 // The first minute whose `payload_before` is at least `bytes`, or none if it's past the horizon.
-pub fn Capacity.minute_reaching(self, bytes: Int) -> Minutes? {
+pub fn LinkRoom.minute_reaching(self, bytes: Int) -> Minutes? {
   require bytes > 0
   claim every minute: Minutes {
     (@payload_before(minute) >= bytes) == (result is some(first) and first <= minute)
