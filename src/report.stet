@@ -1,6 +1,7 @@
 // What a run's user reads: the decisions, where each step ran, the link's usage and the results.
 import unicode { Align }
 import ./chain { Chain, ChainId, Site }
+import ./fate { Fate, Tally, Verdict }
 import ./planner { Choice }
 import ./simulation { Simulation }
 import ./timetable { Pass }
@@ -8,24 +9,18 @@ import ./units { Minutes, show_bytes, show_length, show_rate, show_time }
 
 type Row = List<Text>
 
-table Outcome | text: Str {
-  on_time     | "on time"
-  late        | "late"
-  overdue     | "overdue"
-  expired     | "expired"
-  unfinished  | "unfinished"
-}
-
 pub fn render(run: Simulation) -> Text {
   chains = run.scenario.setup.chains
-  outcomes =
-    List.filled_by(chains.size, id => outcome(chains[id], run.publication(id)?.at, run.now))
-  var parts: List<Text> = [plans(run), steps(run), link(run), results(run)]
+  fates = List.filled_by(chains.size, id => Fate(chains[id], run.publication(id)?.at, run.now))
+  var overall = Tally()
+  for each in fates { overall.add(each) }
+
+  var parts: List<Text> = [plans(run), steps(run), link(run), results(chains, fates)]
   if run.scenario.chain_lines.any(line => line.repeat is not none) {
-    parts.push(totals(run, outcomes))
+    parts.push(totals(run, fates, overall))
   }
 
-  parts.push(summary(run, outcomes))
+  parts.push(summary(run, overall))
   parts.join("\n")
 }
 
@@ -146,90 +141,73 @@ fn minutes_down(run: Simulation, pass: Pass) -> Int {
   count
 }
 
-fn results(run: Simulation) -> Text {
+fn results(chains: [Chain], fates: [Fate]) -> Text {
   var rows = List<Row>()
-  for id in ids_by_deadline(run.scenario.setup.chains) {
-    subject = run.scenario.setup.chains[id]
-    reached = run.publication(id)?.at
+  for id in ids_by_deadline(chains) {
+    subject = chains[id]
     rows.push([
       subject.name,
       subject.readers.name,
       show_time(subject.collected),
       show_time(subject.deadline()),
-      reached.map(minute => show_time(minute)) else "-",
-      verdict(subject, reached, run.now),
+      fates[id].reached.map(minute => show_time(minute)) else "-",
+      show_verdict(subject, fates[id]),
     ])
   }
 
   section("RESULTS", ["chain", "readers", "collected", "deadline", "reached readers"], rows)
 }
 
-fn outcome(subject: Chain, reached: Minutes?, run_end: Minutes) -> Outcome {
-  // A missed deadline never looks healthy.
-  claim if result == :unfinished {
-    reached is none and run_end < subject.collected + subject.due
-  }
-
-  claim (result == :on_time) == (reached is some(at) and at <= subject.collected + subject.due)
-
-  if reached is some(minute) {
-    return if minute <= subject.deadline() { :on_time } else { :late }
-  }
-
-  if subject.expires_by(run_end) { return :expired }
-  if subject.deadline() <= run_end { :overdue } else { :unfinished }
-}
-
-// The outcomes that TOTALS and the last line have a count for.
-fn counted_kinds(outcomes: [Outcome]) -> List<Outcome> {
-  Outcome.all.filter(kind => kind != :overdue or outcomes.has(:overdue))
-}
-
-fn verdict(subject: Chain, reached: Minutes?, run_end: Minutes) -> Text {
-  match (outcome(subject, reached, run_end), reached) {
+fn show_verdict(subject: Chain, its_fate: Fate) -> Text {
+  match (its_fate.verdict, its_fate.reached) {
     (:late, some(minute)) => "late by {show_length(minute - subject.deadline())}"
     (other, _) => other.text
   }
 }
 
 // What became of one line's chains.
-data Total { outcomes: List<Outcome> = [], waits: List<Int> = [], sent: Int = 0 }
+data LineTotal { fates: Tally = Tally(), sent: Int = 0 }
 
-fn totals_by_line(run: Simulation, outcomes: [Outcome]) -> List<Total> {
-  var by_line = List.filled(run.scenario.chain_lines.size, Total {})
+fn totals_by_line(run: Simulation, fates: [Fate]) -> List<LineTotal> {
+  var by_line = List.filled(run.scenario.chain_lines.size, LineTotal {})
   for id, subject in run.scenario.setup.chains {
-    edit total = by_line[subject.line_index]
-    reached = run.publication(id)?.at
-    total.outcomes.push(outcomes[id])
-    if reached is some(minute) { total.waits.push(minute - subject.collected) }
-    if outcomes[id] == :overdue { total.waits.push(run.now - subject.collected) }
-    if run.link.data_sent.get(id) is some(bytes) { total.sent += bytes }
+    edit line = by_line[subject.line_index]
+    line.fates.add(fates[id])
+    if run.link.data_sent.get(id) is some(bytes) { line.sent += bytes }
   }
 
   by_line
 }
 
-fn totals(run: Simulation, outcomes: [Outcome]) -> Text {
-  kinds = counted_kinds(outcomes)
+fn totals(run: Simulation, fates: [Fate], overall: Tally) -> Text {
+  verdicts = counted_verdicts(overall, shows_expired: true)
   var rows = List<Row>()
-  for index, total in totals_by_line(run, outcomes) {
-    var row: Row = [run.scenario.chain_lines[index].written.name, "{total.outcomes.size}"]
-    for kind in kinds { row.push("{total.outcomes.count(each => each == kind)}") }
-    row.push(total.waits.max().map(minutes => show_length(minutes)) else "-")
-    row.push(show_bytes(total.sent))
+  for index, line in totals_by_line(run, fates) {
+    var row: Row = [run.scenario.chain_lines[index].written.name, "{line.fates.total()}"]
+    for verdict in verdicts { row.push("{line.fates.count(verdict)}") }
+    row.push(line.fates.longest_wait.map(minutes => show_length(minutes)) else "-")
+    row.push(show_bytes(line.sent))
     rows.push(row)
   }
 
   var heading: Row = ["chain", "datasets"]
-  for kind in kinds { heading.push(kind.text) }
+  for verdict in verdicts { heading.push(verdict.text) }
   heading.append(["longest wait", "sent"])
   figures("TOTALS", heading, rows)
 }
 
-fn summary(run: Simulation, outcomes: [Outcome]) -> Text {
+fn summary(run: Simulation, overall: Tally) -> Text {
   can_expire = run.scenario.setup.chains.any(each => each.expires is not none)
-  counts = counted_kinds(outcomes)
-    .filter(kind => kind != :expired or can_expire)
-    .map(kind => "{outcomes.count(each => each == kind)} {kind.text}")
+  counts = counted_verdicts(overall, shows_expired: can_expire)
+    .map(verdict => "{overall.count(verdict)} {verdict.text}")
   "The run ended at {show_time(run.now)}: {counts.join(", ")}.\n"
+}
+
+// The verdicts to print a count for, even if it's 0.
+fn counted_verdicts(overall: Tally, shows_expired: Bool) -> List<Verdict> {
+  Verdict.all.filter(verdict => match verdict {
+    :overdue => overall.count(:overdue) > 0
+    :expired => shows_expired
+    :on_time | :late | :unfinished => true
+  })
 }

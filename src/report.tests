@@ -10,7 +10,8 @@ fn lines_for(scenario: Str) -> List<Text> {
 
 // The deadline is minute 60, and the run ends at 200.
 fn verdict_for(reached: Minutes?, expires: Minutes?) -> Text {
-  verdict(Chain { ..two_steps(:base), due: 60, expires }, reached, 200)
+  subject = Chain { ..two_steps(:base), due: 60, expires }
+  show_verdict(subject, Fate(subject, reached, 200))
 }
 
 test verdict_for {
