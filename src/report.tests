@@ -1,12 +1,4 @@
-import ./parser
-import ./samples { two_steps }
-
-// The report's lines, with one space between words.
-fn lines_for(scenario: Str) -> List<Text> {
-  render(simulation.run(parser.parse(scenario), 1))
-    .lines()
-    .map(line => line.words().list().join(" "))
-}
+import ./samples { report_for, rows_of, two_steps }
 
 // The deadline is minute 60, and the run ends at 200.
 fn verdict_for(reached: Minutes?, expires: Minutes?) -> Text {
@@ -25,68 +17,71 @@ test verdict_for {
 }
 
 test "the last line counts the expired, even if there are none, when any chain can expire" {
-  lines = lines_for("""
+  printed = report_for("""
     run for=1h
     chain wind at=0m size=1MB readers=base due=5m
     step mean base=5m mainland=1m output=1kB
     chain ice at=1h size=1MB readers=base due=0m expires=1m
     step map base=5m mainland=1m output=1kB
     """)
-  expect lines.has(
-    "The run ended at 0d 01:00: 1 on time, 0 late, 1 overdue, 0 expired, 0 unfinished."
-  )
+  expect printed.lines().last()
+    == "The run ended at 0d 01:00: 1 on time, 0 late, 1 overdue, 0 expired, 0 unfinished."
 }
 
 test "a result with no way to its readers is overdue, and no copy of its step is used" {
-  lines = lines_for("""
+  printed = report_for("""
     run for=1d
     chain ice at=0m size=1MB readers=mainland due=1h
     step map base=10m mainland=1m output=1kB
     chain wind at=0m size=1MB readers=base due=1m
     step mean base=5m mainland=1m output=1kB
     """)
-  expect lines.has("0d 00:00 ice all at base never")
-  expect lines.has("ice map 0d 00:15 -")
-  expect lines.has("ice mainland 0d 00:00 0d 01:00 - overdue")
-  expect lines.has("The run ended at 1d 00:00: 0 on time, 1 late, 1 overdue, 0 unfinished.")
+  expect rows_of(printed, "PLANS").has("0d 00:00 ice all at base never")
+  expect rows_of(printed, "STEPS").has("ice map 0d 00:15 -")
+  expect rows_of(printed, "RESULTS").has("ice mainland 0d 00:00 0d 01:00 - overdue")
+  expect printed.lines().last()
+    == "The run ended at 1d 00:00: 0 on time, 1 late, 1 overdue, 0 unfinished."
 }
 
 test "the copy that's used is the one that was published, whatever the last plan was" {
-  lines = lines_for("""
+  printed = report_for("""
     window at=0m for=1h rate=2kB/s reserved=1kB/s
     chain ice at=0m size=59kB readers=mainland due=1d
     step trim base=10m mainland=1m output=59kB
     step map base=5h mainland=1h output=1kB
     outage at=1m for=1h
     """)
-  expect lines.has("0d 00:06 ice all at base 1d 00:01 1d 01:02 the window was lost")
-  expect lines.has("ice trim 0d 00:10 0d 00:02 mainland (the other was discarded)")
-  expect lines.has("ice map - 0d 01:02 mainland")
+  expect rows_of(printed, "PLANS")
+    .has("0d 00:06 ice all at base 1d 00:01 1d 01:02 the window was lost")
+  expect rows_of(printed, "STEPS")
+    .has("ice trim 0d 00:10 0d 00:02 mainland (the other was discarded)")
+  expect rows_of(printed, "STEPS").has("ice map - 0d 01:02 mainland")
 }
 
 test "our peak is the busier direction's, rounded up, and an outage counts until the run ends" {
   // Three frames go each way. The last one south is 31,000 bytes, which is 516.7 a second.
-  lines = lines_for("""
+  printed = report_for("""
     window at=0m for=1h rate=2kB/s reserved=1kB/s
     chain ice at=0m size=1kB readers=base due=1h
     step map base=5h mainland=1m output=30kB
     outage at=10m for=10m
     """)
-  expect lines.has("0d 00:00 1h 2.0 kB/s 1.0 kB/s 517 B/s 4.0 kB 33.0 kB 0 B 0m")
+  expect rows_of(printed, "LINK").has("0d 00:00 1h 2.0 kB/s 1.0 kB/s 517 B/s 4.0 kB 33.0 kB 0 B 0m")
 }
 
 test "a full link of 10 megabits a second isn't shown to eat into its reserve" {
-  lines = lines_for("""
+  printed = report_for("""
     window at=0m for=1h rate=1.25MB/s reserved=500kB/s
     chain ice at=0m size=1GB readers=mainland due=1h
     step map base=5h mainland=1m output=1kB
     """)
-  expect lines.any(line => line.starts_with("0d 00:00 1h 1.25 MB/s 500.0 kB/s 750.0 kB/s "))
+  expect rows_of(printed, "LINK")
+    .any(row => row.starts_with("0d 00:00 1h 1.25 MB/s 500.0 kB/s 750.0 kB/s "))
 }
 
 test "a window whose speed changes has one row, with the timetable's rate and no outage" {
   // Ten frames go each way at 75%, none in the next two minutes, and eight at 60%.
-  lines = lines_for("""
+  printed = report_for("""
     run for=20m
     window at=0m for=1h rate=2kB/s reserved=1kB/s
     chain ice at=0m size=1MB readers=mainland due=1h
@@ -95,7 +90,7 @@ test "a window whose speed changes has one row, with the timetable's rate and no
     slowdown site=link at=10m for=2m speed=0%
     slowdown site=link at=11m for=1h speed=60%
     """)
-  expect lines.filter(line => line.contains("B/s"))
+  expect rows_of(printed, "LINK")
     == ["0d 00:00 1h 2.0 kB/s 1.0 kB/s 500 B/s 396.0 kB 18.0 kB 0 B 0m"]
 }
 
@@ -106,41 +101,58 @@ test "a full window's rate, reserve and peak can be read back exactly" (
   spare: Spare,
   reserved: Reserve,
 ) {
-  lines = lines_for("""
+  printed = report_for("""
     run for=1m
     window at=0m for=1h rate={reserved + spare}B/s reserved={reserved}B/s
     chain ice at=0m size=1PB readers=mainland due=1h
     step map base=3650d mainland=1m output=1PB
     """)
-  row = lines.first_where(line => line.starts_with("0d 00:00 1h ")) else panic("no window")
+  row = rows_of(printed, "LINK")[0]
+  expect row.starts_with("0d 00:00 1h ")
   words = row.words().list()
   expect [3, 5, 7].map(at => units.parse_rate("{words[at]}{words[at + 1]}"))
     == [reserved + spare, reserved, spare]
 }
 
 test "a result that arrives just at its deadline is counted as on time" {
-  lines = lines_for("""
+  printed = report_for("""
     chain wind at=0m size=1MB readers=base due=5m
     step mean base=5m mainland=1m output=1kB
     """)
-  expect lines.has("The run ended at 0d 00:05: 1 on time, 0 late, 0 unfinished.")
+  expect printed.lines().last() == "The run ended at 0d 00:05: 1 on time, 0 late, 0 unfinished."
 }
 
-expect lines_for("").has("The run ended at 0d 00:00: 0 on time, 0 late, 0 unfinished.")
-
 test "chains with one deadline are planned by priority, and listed in the file's order" {
-  lines = lines_for("""
+  printed = report_for("""
     chain wind at=0m size=1MB readers=base due=1h priority=low
     step mean base=5m mainland=1m output=1kB
     chain ice at=0m size=1MB readers=base due=1h priority=high
     step map base=10m mainland=1m output=1kB
     """)
-  expect lines.filter(line => line.contains("wind") or line.contains("ice")) == [
-    "0d 00:00 ice all at base 0d 00:10",
-    "0d 00:00 wind all at base 0d 00:15",
-    "wind mean 0d 00:15 - base",
-    "ice map 0d 00:10 - base",
+  expect rows_of(printed, "PLANS")
+    == ["0d 00:00 ice all at base 0d 00:10", "0d 00:00 wind all at base 0d 00:15"]
+  expect rows_of(printed, "STEPS") == ["wind mean 0d 00:15 - base", "ice map 0d 00:10 - base"]
+  expect rows_of(printed, "RESULTS") == [
     "wind base 0d 00:00 0d 01:00 0d 00:15 on time",
     "ice base 0d 00:00 0d 01:00 0d 00:10 on time",
   ]
+}
+
+test "a scenario with no chains has every section, with nothing in it" {
+  printed = report_for("# Nothing is planned yet.\n")
+  expect printed == """
+    PLANS
+    none
+
+    STEPS
+    none
+
+    LINK
+    none
+
+    RESULTS
+    none
+
+    The run ended at 0d 00:00: 0 on time, 0 late, 0 unfinished.
+    """
 }
