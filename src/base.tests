@@ -1,10 +1,10 @@
 import random
 import ./frame { Chunk }
 import ./node { a_window, frame_from, publish_first, two_chains }
+import ./random_runs/worlds
 import ./spans { Span }
 import ./timetable { Window }
 import ./workload
-import ./worlds
 
 test "the most urgent chain gets the link, and only what isn't reserved" {
   var base = Base(two_chains(:mainland))

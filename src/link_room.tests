@@ -1,7 +1,7 @@
 import random
-import ./model
+import ./models/model
+import ./random_runs/worlds
 import ./timetable { Window }
-import ./worlds
 
 test "the totals agree with adding up each minute" {
   morning = Window { opens: 120, length: 60, rate: 150, reserved: 50 }

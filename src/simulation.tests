@@ -1,16 +1,16 @@
 // First come stories with one chain, whose times were worked out by hand, and then random worlds.
 import random
-import ./audit { Audit, Tap }
 import ./chain { Chain }
-import ./mainland_shadow { MainlandShadow }
-import ./model
+import ./models/audit { Audit, Tap }
+import ./models/mainland_shadow { MainlandShadow }
+import ./models/model
+import ./models/shadow { Shadow }
 import ./parser
 import ./planner
+import ./random_runs/worlds
 import ./scenario { Slowdown, Trouble }
-import ./shadow { Shadow }
 import ./timeline { Period }
 import ./units { Percent, horizon }
-import ./worlds
 
 // The window is open from minute 60 to 120, and carries 59 kB of data a minute.
 fn story(lines: Str) -> Simulation {

@@ -1,6 +1,6 @@
 import random
-import ./model
-import ./worlds
+import ./models/model
+import ./random_runs/worlds
 
 const morning = Window { opens: 120, length: 60, rate: 150, reserved: 50 }
 const midnight = Window { opens: 1410, length: 90, rate: 50, reserved: 0 }

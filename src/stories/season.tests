@@ -1,5 +1,5 @@
 // Whole reports of runs with priorities, repeating chains and results that expire.
-import ./samples { report_for }
+import ../samples { report_for }
 
 test "the link goes by priority, even if that makes the earliest deadline late" {
   printed = report_for("""

@@ -1,8 +1,8 @@
 // Plain answers about a scenario, for the tests. They call none of the program's functions.
-import ./chain { Chain }
-import ./scenario { Equipment, Setup, Trouble }
-import ./spans { Span }
-import ./timetable { Pass }
+import ../chain { Chain }
+import ../scenario { Equipment, Setup, Trouble }
+import ../spans { Span }
+import ../timetable { Pass }
 
 // When a lone chain's result arrives under a fixed split, with no trouble.
 pub fn finish(setup: Setup, split: Int) -> Int {

@@ -1,11 +1,11 @@
 // Reports of runs that end while results are still to come.
 import random
-import ./chain { Chain }
-import ./parser
-import ./report
-import ./samples { report_for, rows_of }
-import ./simulation
-import ./units { Minutes, show_length, show_time }
+import ../chain { Chain }
+import ../parser
+import ../report
+import ../samples { report_for, rows_of }
+import ../simulation
+import ../units { Minutes, show_length, show_time }
 
 test "results that an outage has kept past their deadlines are overdue, and still waiting" {
   printed = report_for("""

@@ -1,17 +1,17 @@
 // A plain version of the base, which follows it through a run. From the frames on the link and the
 // speeds that it measures, it works out when a review is due, every estimate, what to send and what
 // to compute. It calls none of the program's functions, and never looks inside a node.
+import ../base { LoggedDecision, Reason }
+import ../chain { Chain, Site }
+import ../frame { Frame, Progress }
+import ../node { FinishedStep }
+import ../planner { Choice, Decision }
+import ../scenario { Scenario }
+import ../spans { Span }
+import ../units { Minutes }
 import ./audit { Tap }
-import ./base { LoggedDecision, Reason }
-import ./chain { Chain, Site }
 import ./diary { Agenda, Diary, Task }
-import ./frame { Frame, Progress }
 import ./model
-import ./node { FinishedStep }
-import ./planner { Choice, Decision }
-import ./scenario { Scenario }
-import ./spans { Span }
-import ./units { Minutes }
 
 data Piece { stage: Int, span: Span, sent_at: Int }
 data Report { progress: Progress, sent_at: Int }

@@ -1,11 +1,11 @@
 // Random scenarios, scaled so that computing and shipping are both often worth choosing.
 import random { Rng }
-import ./chain { Chain, Site, Step }
-import ./scenario { Noise, Scenario, Setup, Slowdown, Trouble }
-import ./simulation
-import ./timeline { Period }
-import ./timetable { Timetable, Window }
-import ./units { Percent, horizon }
+import ../chain { Chain, Site, Step }
+import ../scenario { Noise, Scenario, Setup, Slowdown, Trouble }
+import ../simulation
+import ../timeline { Period }
+import ../timetable { Timetable, Window }
+import ../units { Percent, horizon }
 
 pub fn stormy(seed: Int) -> Scenario {
   var rng = random.new(seed)

@@ -1,14 +1,14 @@
 // Checks the rules from outside the nodes, by tapping the link and reading their logs.
-import ./base { LoggedDecision }
-import ./chain { Site }
-import ./frame { Chunk }
+import ../base { LoggedDecision }
+import ../chain { Site }
+import ../frame { Chunk }
+import ../network { Delivery, Usage }
+import ../node { Node }
+import ../scenario { Setup, Trouble }
+import ../spans { Span }
+import ../timetable { Pass }
+import ../units { Minutes, horizon }
 import ./model
-import ./network { Delivery, Usage }
-import ./node { Node }
-import ./scenario { Setup, Trouble }
-import ./spans { Span }
-import ./timetable { Pass }
-import ./units { Minutes, horizon }
 
 // All that happened on the link in one minute.
 pub data Tap {

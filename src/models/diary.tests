@@ -1,9 +1,9 @@
 // A plain version of the forecast. It walks through the minutes, and writes down what each is
 // booked for. It's for the random worlds, whose transfers end long before the horizon or never.
-import ./chain { Site }
+import ../chain { Site }
+import ../scenario { Setup }
+import ../units { Minutes }
 import ./model
-import ./scenario { Setup }
-import ./units { Minutes }
 
 // A task on machines that have stopped takes `forever`.
 pub type Task = compute(Site, minutes: Int) | send_to(Site, bytes: Int) | forever

@@ -1,5 +1,5 @@
 // Whole reports of runs in which the base does spare work.
-import ./samples { report_for }
+import ../samples { report_for }
 
 test "an idle base finishes a forecast during a long outage" {
   printed = report_for("""

@@ -1,5 +1,5 @@
 // Whole reports of runs in which the link slows down.
-import ./samples { report_for }
+import ../samples { report_for }
 
 test "a link at half speed takes twice as long, as the first estimate foresees" {
   printed = report_for("""

@@ -1,14 +1,14 @@
 // A plain version of the mainland's receiving and computing. The base's estimates rest on what the
 // mainland says of its speed, its progress and its receipts, so this checks that it's all true.
+import ../chain { Site }
+import ../frame { Frame, Progress }
+import ../ledger { Publication }
+import ../node { FinishedStep }
+import ../scenario { Scenario }
+import ../spans { Span }
+import ../units { Minutes }
 import ./audit { Tap }
-import ./chain { Site }
-import ./frame { Frame, Progress }
-import ./ledger { Publication }
 import ./model
-import ./node { FinishedStep }
-import ./scenario { Scenario }
-import ./spans { Span }
-import ./units { Minutes }
 
 // What the mainland has of one chain.
 data Held {
