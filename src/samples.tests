@@ -1,11 +1,12 @@
-// Values that several modules' tests start from.
+// Values that several modules' tests start from, and ways to read what a run did.
 import ./chain { Chain, Site, Stage, Step }
 import ./frame { Progress }
 import ./job { Job }
 import ./parser
 import ./plan { Estimate, Plan }
+import ./planner { Decision }
 import ./report
-import ./simulation
+import ./simulation { Simulation }
 
 pub fn two_steps(readers: Site) -> Chain {
   steps: List<Step> = [
@@ -25,6 +26,10 @@ pub fn job_at_base(readers: Site, split: Stage) -> Job {
     progress: Progress { stage: 0 },
     plan: Plan(estimates),
   }
+}
+
+pub fn decisions_in(run: Simulation) -> List<Decision> {
+  run.base.decisions.map(logged => logged.decision)
 }
 
 pub fn report_for(scenario: Str) -> Text {

@@ -1,16 +1,10 @@
-// First come stories with one chain, whose times were worked out by hand, and then random worlds.
-import random
 import ./chain { Chain }
-import ./models/audit { Audit, Tap }
-import ./models/mainland_shadow { MainlandShadow }
-import ./models/model
-import ./models/shadow { Shadow }
+import ./models/audit { Tap }
 import ./parser
-import ./planner
 import ./random_runs/worlds
-import ./scenario { Slowdown, Trouble }
-import ./timeline { Period }
-import ./units { Percent, horizon }
+import ./samples { decisions_in }
+import ./scenario { Trouble }
+import ./units { horizon }
 
 // The window is open from minute 60 to 120, and carries 59 kB of data a minute.
 fn story(lines: Str) -> Simulation {
@@ -314,7 +308,7 @@ test "a chain that can't make it has the link until it expires, as the next one'
     chain wind at=0m size=59kB readers=mainland due=1d
     step mean base=5d mainland=1m output=1kB
     """)
-  expect ended.plan_changes().map(decision => decision.chosen.finish) == [115, 92]
+  expect decisions_in(ended).map(decision => decision.chosen.finish) == [115, 92]
   expect ended.all_published() == [Publication { chain: 1, at: 92, computed_at: :mainland }]
 }
 
@@ -329,7 +323,7 @@ test "the mainland drops a published chain at its expiry, without being told" {
     slowdown site=mainland at=65m for=2d speed=2%
     """)
   expect ended.all_published().map(entry => entry.at) == [300, 470]
-  expect ended.plan_changes().last()?.chosen.finish == 470
+  expect decisions_in(ended).last()?.chosen.finish == 470
 }
 
 test "a review after an expiry leaves the chain out, even for the time since the mainland's report" {
@@ -344,7 +338,7 @@ test "a review after an expiry leaves the chain out, even for the time since the
     chain snow at=5h size=59kB readers=mainland due=2d
     step sum base=9d mainland=1m output=1kB
     """)
-  expect ended.plan_changes().map(decision => decision.chosen.finish) == [361, 1680, 1560]
+  expect decisions_in(ended).map(decision => decision.chosen.finish) == [361, 1680, 1560]
   expect ended.all_published().map(entry => entry.at) == [1680, 1681]
 }
 
@@ -402,45 +396,25 @@ test "thousands of the largest datasets wait for the link, and none will ever fi
   expect decisions.size == 9300 and decisions.all(logged => logged.decision.chosen.finish is none)
 }
 
-test "in calm weather, a lone chain is as quick as the best split in a plain model" (seed: Int) {
-  var rng = random.new(seed)
-  setup = worlds.setup(edit rng, 1)
-  quickest =
-    List.filled_by(setup.chains[0].steps.size + 1, split => model.finish(setup, split)).min()
-  expect run(Scenario { setup }, seed).publication(0)?.at == quickest
-}
-
-test "in calm weather, chains that start together finish just when was first estimated" (
+// Runs as `run` does, and shows `watch` all that was on the link in each minute.
+pub fn run_tapped(
+  world: Scenario,
   seed: Int,
-) {
-  var rng = random.new(seed)
-  var setup = worlds.setup(edit rng, 5)
-  for edit each in setup.chains { each.collected = 0 }
+  watch: fn(Tap, Simulation),
+  extra_minutes: Int = 0,
+) -> Simulation {
+  var running = Simulation(world, seed), extra_left = extra_minutes
+  while running.now < world.time_limit {
+    if running.is_finished() {
+      if extra_left == 0 { break }
+      extra_left -= 1
+    }
 
-  ended = run(Scenario { setup }, seed)
-  expect ended.base.decisions.size == 5
-  for logged in ended.base.decisions {
-    expect ended.publication(logged.decision.chain) is some(published)
-      and published.at == logged.decision.chosen.finish
-  }
-}
-
-test "in calm weather, expiries are foreseen, and just the estimates that are past them fail" (
-  seed: Int,
-) {
-  var rng = random.new(seed)
-  var setup = worlds.setup(edit rng, 5)
-  for edit each in setup.chains {
-    each = Chain { ..each, collected: 0, due: 0, expires: rng.between(1, 1000) }
+    tap = running.tapped_tick()
+    watch(tap, running)
   }
 
-  ended = run(Scenario { setup }, seed)
-  expect ended.base.decisions.size == 5
-  for decision in ended.plan_changes() {
-    finish = decision.chosen.finish else panic("nothing has stopped")
-    is_in_time = model.is_wanted(setup.chains[decision.chain], finish - 1)
-    expect ended.publication(decision.chain)?.at == if is_in_time { finish } else { none }
-  }
+  running
 }
 
 fn frames_on(take link: Network) -> List<network.Delivery> { link.deliver(horizon) }
@@ -466,41 +440,6 @@ fn Simulation.tapped_tick(edit self) -> Tap {
   }
 }
 
-// A test that calls this runs twice: with the link at full speed, and with it slowing down.
-fn either_link(take world: Scenario, seed: Int) -> Scenario {
-  if each(false, true) { worlds.iced(world, seed) } else { world }
-}
-
-// A test that calls this runs on either link, without expiries and with them.
-fn either_world(seed: Int) -> Scenario {
-  either_link(if each(false, true) { worlds.perishable(seed) } else { worlds.stormy(seed) }, seed)
-}
-
-test "every rule holds through outages, slowdowns and noise" (seed: Int) {
-  set_time_limit(120s)
-  world = either_world(seed)
-  var running = Simulation(world, seed), audit = Audit(world.setup, world.trouble)
-
-  // It goes on for a day after the last result, to give second copies time to turn up.
-  var minutes_left = 1440
-  while minutes_left > 0 and running.now < running.scenario.time_limit {
-    audit.watch(running.tapped_tick())
-    if running.is_finished() { minutes_left -= 1 }
-  }
-
-  expect running.link.usage == audit.usage
-  expect running.link.data_sent == audit.data_sent
-  audit.check_plans(running.base.decisions)
-  for site in Site.all {
-    audit.check_inputs(running.node_at(site))
-    audit.check_expiries(running.node_at(site))
-  }
-
-  published = running.all_published().map(entry => entry.chain).sorted()
-  expect published
-    == [0, 1, 2, 3, 4].filter(id => world.setup.chains[id].expires is none or published.has(id))
-}
-
 test "a run ends at the last publication, or the last expiry of an unpublished chain" (seed: Int) {
   world = worlds.perishable(seed)
   ended = run(world, seed)
@@ -514,130 +453,6 @@ test "a run ends at the last publication, or the last expiry of an unpublished c
   }
 
   expect ended.now == last
-}
-
-test "in a storm, the base plans, computes and sends just as a plain version does" (seed: Int) {
-  set_time_limit(120s)
-  world = either_world(seed)
-  var running = Simulation(world, seed), plain = Shadow(world)
-  while running.now < world.time_limit and not running.is_finished() {
-    plain.follow(running.tapped_tick())
-    expect running.base.decisions == plain.decisions
-  }
-
-  expect running.base.node.finished_steps == plain.finished_steps
-}
-
-test "whatever the link does, readers at a base with machines to spare wait no longer than it takes" (
-  seed: Int,
-) {
-  var world = either_link(worlds.stormy(seed), seed)
-  world.setup.base_machines = world.setup.chains.size
-  world.trouble.slowdowns.retain(each => each.equipment != :machines(:base))
-  ended = run(world, seed)
-  for id, each in world.setup.chains {
-    if each.readers != :base { continue }
-    expect ended.publication(id) is some(published)
-      and published.at <= each.collected + each.steps.sum(step => step.base_time)
-  }
-}
-
-test "in a storm, the base never finishes more work than its machines had time for" (seed: Int) {
-  world = worlds.stormy(seed)
-  var done = List<(Int, Int)>()  // when each step ended, and how long it takes
-  for id, finished in run(world, seed).base.node.finished_steps {
-    for each in finished {
-      done.push((each.at, world.setup.chains[id].steps[each.step].base_time))
-    }
-  }
-
-  first = world.setup.chains.map(each => each.collected).min() else panic("there are five chains")
-  for (until, _) in done {
-    minutes = done.sum(((at, length)) => if at <= until { length } else { 0 })
-    expect minutes <= world.setup.base_machines * (until - first)
-  }
-}
-
-test "in a storm, the mainland computes and reports just as a plain version does" (seed: Int) {
-  set_time_limit(120s)
-  world = either_world(seed)
-  var running = Simulation(world, seed), plain = MainlandShadow(world)
-  while running.now < world.time_limit and not running.is_finished() {
-    plain.follow(running.tapped_tick())
-  }
-
-  expect running.mainland.finished_steps == plain.finished_steps
-  expect running.mainland.ledger.entries == plain.published
-}
-
-// The plain base shares the planner's rules, so this judges those rules by what really happens.
-test "a plan that's changed after the last surprise finishes just when it was estimated to" {
-  var changes = 0
-  for seed in 0..1000 {
-    var rng = random.new(seed)
-    setup = worlds.setup(edit rng, 1)
-    (trouble, known_at) = worlds.setbacks(edit rng, setup)
-    ended = run(Scenario { setup, trouble }, seed)
-    for logged in ended.base.decisions {
-      if logged.at < known_at { continue }
-      expect ended.publication(0) is some(published)
-        and published.at == logged.decision.chosen.finish
-      changes += 1
-    }
-  }
-
-  expect changes >= 50
-}
-
-test "an estimate that's made once the link has slowed for good comes true, even if it's never" {
-  set_time_limit(120s)
-  var changes = 0
-  for seed in 0..2000 {
-    var rng = random.new(seed)
-    setup = worlds.setup(edit rng, 1)
-    period = Period {
-      start: max(setup.chains[0].collected + rng.between(-60, 240), 0),
-      length: horizon,
-    }
-
-    speed = worlds.random_link_speed(edit rng, setup.timetable)
-    trouble = Trouble { slowdowns: [Slowdown { equipment: :link, period, speed }] }
-    ended = run(Scenario { setup, trouble }, seed)
-    for logged in ended.base.decisions {
-      if logged.at < period.start { continue }
-      expect (seed, ended.publication(0)?.at) == (seed, logged.decision.chosen.finish)
-      if logged.decision.dropped is not none { changes += 1 }
-    }
-  }
-
-  expect changes >= 50
-}
-
-test "in a storm, a link that's always slow is like a timetable with lower rates" (
-  seed: Int,
-  speed: Percent,
-) {
-  var world = Scenario { ..worlds.stormy(seed), time_limit: 5 * 1440 }
-  plain = run(Scenario { ..world, setup: model.slowed(world.setup, speed) }, seed)
-  period = Period { start: 0, length: horizon }
-  world.trouble.slowdowns.push(Slowdown { equipment: :link, period, speed })
-  ended = run(world, seed)
-  expect ended.plan_changes() == plain.plan_changes()
-  expect ended.all_published() == plain.all_published()
-  expect ended.link.data_sent == plain.link.data_sent
-}
-
-test "among other chains too, an estimate that's made after the last surprise comes true" {
-  set_time_limit(120s)
-  for seed in 0..1000 {
-    world = worlds.crowded(seed)
-    ended = run(world, seed)
-    for logged in ended.base.decisions {
-      if logged.at < world.setup.chains[4].collected { continue }
-      expect (seed, ended.publication(logged.decision.chain)?.at)
-        == (seed, logged.decision.chosen.finish)
-    }
-  }
 }
 
 // Collecting one more dataset, which is the least urgent, forces a review and holds nothing up.
@@ -655,16 +470,12 @@ test "once it has heard from the mainland, the base has no plan that a review wo
       if edit prompted is some(twin) {
         twin.base.collect(5)
         twin.run_nodes()
-        expect (seed, twin.now, twin.plan_changes().filter(each => each.chain != 5))
-          == (seed, running.now, running.plan_changes())
+        expect (seed, twin.now, decisions_in(twin).filter(each => each.chain != 5))
+          == (seed, running.now, decisions_in(running))
       }
 
       has_heard = frames_on(running.link).any(each => each.to == :base and each.due == running.now)
       running.deliver_frames()
     }
   }
-}
-
-fn Simulation.plan_changes(self) -> List<planner.Decision> {
-  @base.decisions.map(logged => logged.decision)
 }
