@@ -126,4 +126,4 @@ Several rules share these gaps:
 - Stormy worlds in which a base with a full-speed machine for each chain never keeps its own readers waiting for longer than their steps take there.
 - Stormy worlds with a tap on the link, with and without expiries and link slowdowns. An [audit](src/models/audit.tests) checks the rules from outside. A [plain base](src/models/shadow.tests) works out when reviews are due, both figures of every change of plan and when each step ends, and a [plain mainland](src/models/mainland_shadow.tests) checks what the base is told. They share no code with the nodes, but they do follow the same rules.
 
-[The tests of spare work](src/stories/spare_work.tests) check six whole reports, and so do [those of a season](src/stories/season.tests). [Those of a slow link](src/stories/slow_link.tests) check five. [Random files with repeats](src/series.tests) have to give the same report as their chains written out, and [random runs that are cut short](src/stories/overdue.tests) have to count each chain once. The scripts in [test/](test) run the largest inputs, long outages and queues through the built program, with a time limit on most.
+[The tests of spare work](src/stories/spare_work.tests) check six whole reports, and so do [those of a season](src/stories/expiry.tests). [Those of a slow link](src/stories/slow_link.tests) check five. [Random files with repeats](src/series.tests) have to give the same report as their chains written out, and [random runs that are cut short](src/stories/overdue.tests) have to count each chain once. The scripts in [test/](test) run the largest inputs, long outages and queues through the built program, with a time limit on most.

@@ -105,3 +105,18 @@ test "in a storm, a link that's always slow is like a timetable with lower rates
   expect ended.all_published() == plain.all_published()
   expect ended.link.data_sent == plain.link.data_sent
 }
+
+test "a run ends at the last publication, or the last expiry of an unpublished chain" (seed: Int) {
+  world = worlds.perishable(seed)
+  ended = run(world, seed)
+  var last = 0
+  for id, subject in world.setup.chains {
+    if ended.publication(id) is some(published) {
+      last = max(last, published.at)
+    } else {
+      last = max(last, subject.collected + (subject.expires else panic("it never arrived")))
+    }
+  }
+
+  expect ended.now == last
+}

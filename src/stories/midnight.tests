@@ -1,4 +1,4 @@
-// Whole reports of runs that begin in a window that crosses midnight.
+// Stories that begin in a window that crosses midnight.
 import ../samples { report_for }
 
 test "the first day's dataset goes as quickly as the next day's" {

@@ -1,4 +1,4 @@
-// Reports of runs that end while results are still to come.
+// Stories that end while results are still to come.
 import ../samples { report_for }
 
 test "results that an outage has kept past their deadlines are overdue, and still waiting" {

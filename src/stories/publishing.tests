@@ -1,5 +1,57 @@
 // Stories in which both sites work on a chain, and one of them publishes it.
+import ../ledger { Publication }
+import ../node { FinishedStep }
 import ../samples { report_for }
+import ../simulation { go_on_for }
+import ./helpers { choices_in, chore, story }
+
+test "both sites finish a step in an outage, and readers at the base get one result" {
+  (other_work, finish) = each(("", 300), (chore, 385))
+  var ended = story("""
+    chain ice at=0m size=590kB readers=base due=1d
+    step map base=5h mainland=20m output=1kB
+    outage at=80m for=1h
+    {other_work}
+    """)
+  go_on_for(edit ended, 1440)
+  expect choices_in(ended) == [(0, :new_dataset, 0), (85, :window_lost, 1)]
+  expect ended.mainland.finished_steps[0] == [FinishedStep { step: 0, at: 90 }]
+  expect ended.all_published() == [Publication { chain: 0, at: finish, computed_at: :base }]
+}
+
+test "both sites finish a step after a lost receipt, and readers on the mainland get one result" {
+  (other_work, finish) = each(("", 360), (chore, 375))
+  var ended = story("""
+    chain ice at=1h size=590kB readers=mainland due=1d
+    step map base=5h mainland=20m output=1kB
+    outage at=70m for=1h
+    {other_work}
+    """)
+  go_on_for(edit ended, 2880)
+  expect choices_in(ended) == [(60, :new_dataset, 0), (75, :window_lost, 1)]
+  expect ended.base.node.finished_steps[0] == [FinishedStep { step: 0, at: finish }]
+  expect ended.all_published() == [Publication { chain: 0, at: 90, computed_at: :mainland }]
+}
+
+test "the mainland is busy with a published chain until the base has been able to tell it" {
+  // The base publishes ice after the window, and the mainland hears at minute 1501. Wind waits
+  // there from minute 71 until then, and takes 50 minutes.
+  (other_work, finish) = each(("", 300), (chore, 366))
+  ended = story("""
+    machines base=1 mainland=1
+    chain ice at=0m size=59kB readers=base due=7h
+    step map base=5h mainland=50m output=1kB
+    chain wind at=70m size=59kB readers=mainland due=2d
+    step mean base=5d mainland=1m output=1kB
+    chain snow at=400m size=59kB readers=mainland due=2d
+    step sum base=5d mainland=1m output=1kB
+    slowdown site=mainland at=65m for=2d speed=2%
+    {other_work}
+    """)
+  expect ended.all_published().map(entry => entry.at) == [finish, 1551, 1601]
+  expect ended.base.decisions.last_items(3).map(logged => logged.decision.chosen.finish)
+    == [finish, 1551, 1601]
+}
 
 test "a published chain whose data seemed lost holds up an estimate once the mainland lists it" {
   // Ice's data arrives, but the outage takes its receipt. A day later, the base hears that ice

@@ -1,5 +1,31 @@
-// Whole reports of runs in which the link slows down.
+// Stories in which the link slows down.
+import ../ledger { Publication }
 import ../samples { report_for }
+import ./helpers { choices_in, story }
+
+test "the whole reserve comes out of a slowed rate, even if that leaves nothing" {
+  (speed, sent) = each((100, 60_000), (75, 30_000), (51, 1200), (50, 0), (49, 0), (0, 0))
+  ended = story("""
+    run for=61m
+    chain ice at=0m size=1MB readers=mainland due=1d
+    step map base=5d mainland=1m output=1MB
+    slowdown site=link at=1h for=1h speed={speed}%
+    """)
+  expect ended.link.usage.sum(usage => usage.north.sent) == sent
+  expect ended.link.usage.is_empty() == (sent == 0)
+}
+
+test "a stopped link loses the window by its silence, and the transfer resumes once there's contact" {
+  // It needs 30 minutes of the link. 20 come before the stop, and 10 from minute 91.
+  ended = story("""
+    chain ice at=0m size=1770kB readers=base due=1d
+    step map base=5h mainland=5m output=1kB
+    slowdown site=link at=80m for=10m speed={each(0, 50)}%
+    """)
+  expect choices_in(ended) == [(0, :new_dataset, 0), (80, :link_speed, 1), (91, :contact_made, 0)]
+  expect ended.all_published() == [Publication { chain: 0, at: 107, computed_at: :mainland }]
+  expect ended.link.data_sent[0] == 1_771_000
+}
 
 test "a link at half speed takes twice as long, as the first estimate foresees" {
   printed = report_for("""

@@ -1,5 +1,35 @@
-// Whole reports of runs in which the base does spare work.
+// Stories in which the base does spare work.
+import ../ledger { Publication }
+import ../node { FinishedStep }
 import ../samples { report_for }
+import ../simulation { go_on_for }
+import ./helpers { choices_in, story }
+
+test "spare work publishes a result while the mainland is still working on it, and only once" {
+  // The mainland would have the result back at minute 82, but slows down unheard.
+  var ended = story("""
+    chain ice at=0m size=59kB readers=base due=1d
+    step map base=83m mainland=20m output=1kB
+    outage at=79m for=4m
+    slowdown site=mainland at=79m for=1d speed=1%
+    """)
+  go_on_for(edit ended, 1440)
+  expect choices_in(ended) == [(0, :new_dataset, 0)]
+  expect ended.all_published() == [Publication { chain: 0, at: 83, computed_at: :base }]
+  expect ended.mainland.finished_steps.is_empty()
+}
+
+test "spare work for mainland readers sends nothing until a review changes the plan" {
+  // The raw data's last piece is lost, which the base learns from the next window's first frame.
+  ended = story("""
+    chain ice at=0m size=3540kB readers=mainland due=1d
+    step map base=141m mainland=20m output=1kB
+    outage at=119m for=1m
+    """)
+  expect ended.base.node.finished_steps[0] == [FinishedStep { step: 0, at: 141 }]
+  expect choices_in(ended) == [(0, :new_dataset, 0), (1501, :contact_made, 1)]
+  expect ended.all_published() == [Publication { chain: 0, at: 1502, computed_at: :base }]
+}
 
 test "an idle base finishes a forecast during a long outage" {
   printed = report_for("""

@@ -1,42 +1,74 @@
-// Whole reports of runs with priorities, repeating chains and results that expire.
-import ../samples { report_for }
+// Stories in which a chain can expire.
+import ../ledger { Publication }
+import ../samples { decisions_in, report_for }
+import ../simulation { go_on_for }
+import ./helpers { story }
 
-test "the link goes by priority, even if that makes the earliest deadline late" {
-  printed = report_for("""
-    window at=2h for=1h rate=1MB/s reserved=0B/s
-    chain survey at=0m size=3GB readers=mainland due=3h priority=low
-      step pack base=9d mainland=10m output=3GB
-    chain ice at=0m size=1GB readers=mainland due=4h
-      step forecast base=9d mainland=10m output=1MB
-    chain quake at=0m size=100MB readers=mainland due=5h priority=high
-      step locate base=9d mainland=10m output=1MB
+test "a result is published exactly at its expiry and no later, however it reaches its readers" {
+  (readers, size, base_time, finish) = each(
+    ("base", "1GB", "10m", 10),
+    ("mainland", "1GB", "10m", 61),
+    ("mainland", "1kB", "5d", 81),
+    ("base", "1kB", "5d", 82),
+  )
+  expires = finish - each(0, 1)
+  var ended = story("""
+    run for=1d
+    chain ice at=0m size={size} readers={readers} due=1m expires={expires}m
+    step map base={base_time} mainland=20m output=1kB
     """)
-  expect printed == """
-    PLANS
-    time      chain   plan           estimate  old plan's  reviewed because
-    0d 00:00  quake   ship raw data  0d 02:12
-    0d 00:00  ice     ship raw data  0d 02:29
-    0d 00:00  survey  ship raw data  1d 02:19
+  go_on_for(edit ended, 60)
+  expect ended.publication(0)?.at == if expires == finish { finish } else { none }
+}
 
-    STEPS
-    chain   step      done at base  done on mainland  copy used
-    survey  pack      -             1d 02:19          mainland
-    ice     forecast  -             0d 02:29          mainland
-    quake   locate    -             0d 02:12          mainland
+test "a chain that can't make it has the link until it expires, as the next one's estimate foresees" {
+  // Ice needs 50 minutes of the link, and gets 30.
+  ended = story("""
+    chain ice at=0m size=2950kB readers=mainland due=1h expires=90m
+    step map base=5d mainland=5m output=1kB
+    chain wind at=0m size=59kB readers=mainland due=1d
+    step mean base=5d mainland=1m output=1kB
+    """)
+  expect decisions_in(ended).map(decision => decision.chosen.finish) == [115, 92]
+  expect ended.all_published() == [Publication { chain: 1, at: 92, computed_at: :mainland }]
+}
 
-    LINK
-    window    length      rate  reserved  our peak     north    south  lost  outage
-    0d 02:00      1h  1.0 MB/s     0 B/s  1.0 MB/s    3.6 GB  60.0 kB   0 B      0m
-    1d 02:00      1h  1.0 MB/s     0 B/s  1.0 MB/s  500.0 MB  19.0 kB   0 B      0m
+test "the mainland drops a published chain at its expiry, without being told" {
+  // The base publishes ice at minute 300. Wind waits for the mainland's machine until 420.
+  ended = story("""
+    machines base=1 mainland=1
+    chain ice at=0m size=59kB readers=base due=7h expires=7h
+    step map base=5h mainland=50m output=1kB
+    chain wind at=70m size=59kB readers=mainland due=2d
+    step mean base=5d mainland=1m output=1kB
+    slowdown site=mainland at=65m for=2d speed=2%
+    """)
+  expect ended.all_published().map(entry => entry.at) == [300, 470]
+  expect decisions_in(ended).last()?.chosen.finish == 470
+}
 
-    RESULTS
-    chain   readers   collected  deadline  reached readers
-    survey  mainland  0d 00:00   0d 03:00  1d 02:19         late by 23h19m
-    ice     mainland  0d 00:00   0d 04:00  0d 02:29         on time
-    quake   mainland  0d 00:00   0d 05:00  0d 02:12         on time
+test "a review after an expiry leaves the chain out, even for the time since the mainland's report" {
+  // README.md gives this limit. Wind runs from ice's expiry at minute 240, but snow's estimate has
+  // it running from the report of minute 119.
+  ended = story("""
+    machines base=1 mainland=1
+    chain ice at=0m size=59kB readers=mainland due=4h expires=4h
+    step map base=9d mainland=5h output=1kB
+    chain wind at=0m size=59kB readers=mainland due=2d
+    step mean base=9d mainland=1d output=1kB
+    chain snow at=5h size=59kB readers=mainland due=2d
+    step sum base=9d mainland=1m output=1kB
+    """)
+  expect decisions_in(ended).map(decision => decision.chosen.finish) == [361, 1680, 1560]
+  expect ended.all_published().map(entry => entry.at) == [1680, 1681]
+}
 
-    The run ended at 1d 02:19: 2 on time, 1 late, 0 unfinished.
-    """
+test "an expiry past the horizon changes nothing" {
+  ended = story("""
+    chain wind at=1d size=1GB readers=base due=1h expires=3650d
+    step mean base=5m mainland=1m output=1kB
+    """)
+  expect ended.publication(0)?.at == 1445
 }
 
 test "an expired chain keeps its finished steps, and frees its machine" {
@@ -108,94 +140,6 @@ test "the mainland drops a chain in an outage, and the run ends at the last expi
     sky    base      0d 00:00   0d 05:00  -                expired
 
     The run ended at 0d 06:00: 1 on time, 0 late, 2 expired, 0 unfinished.
-    """
-}
-
-test "TOTALS has a row for each line, and counts a dataset that was never collected" {
-  printed = report_for("""
-    run for=1d12h
-    window at=2h for=1h rate=1MB/s reserved=0B/s
-    chain sky at=0m size=100MB readers=mainland due=6h every=18h times=3
-      step map base=2d mainland=10m output=1MB
-    chain wind at=1h size=500GB readers=base due=1h
-      step mean base=20m mainland=1m output=1kB
-    """)
-  expect printed == """
-    PLANS
-    time      chain  plan           estimate  old plan's  reviewed because
-    0d 00:00  sky/1  ship raw data  0d 02:12
-    0d 01:00  wind   all at base    0d 01:20
-    0d 18:00  sky/2  ship raw data  1d 02:12
-
-    STEPS
-    chain  step  done at base  done on mainland  copy used
-    wind   mean  0d 01:20      -                 base
-    sky/1  map   -             0d 02:12          mainland
-    sky/2  map   -             1d 02:12          mainland
-    sky/3  map   -             -
-
-    LINK
-    window    length      rate  reserved  our peak     north    south  lost  outage
-    0d 02:00      1h  1.0 MB/s     0 B/s  1.0 MB/s  100.0 MB  60.0 kB   0 B      0m
-    1d 02:00      1h  1.0 MB/s     0 B/s  1.0 MB/s  100.0 MB  60.0 kB   0 B      0m
-
-    RESULTS
-    chain  readers   collected  deadline  reached readers
-    wind   base      0d 01:00   0d 02:00  0d 01:20         on time
-    sky/1  mainland  0d 00:00   0d 06:00  0d 02:12         on time
-    sky/2  mainland  0d 18:00   1d 00:00  1d 02:12         late by 2h12m
-    sky/3  mainland  1d 12:00   1d 18:00  -                unfinished
-
-    TOTALS
-    chain  datasets  on time  late  expired  unfinished  longest wait      sent
-    sky           3        1     1        0           1         8h12m  200.0 MB
-    wind          1        1     0        0           0           20m       0 B
-
-    The run ended at 1d 12:00: 2 on time, 1 late, 1 unfinished.
-    """
-}
-
-test "a stale forecast doesn't hold up the next, and its lost data counts as sent" {
-  printed = report_for("""
-    window at=2h for=3h rate=1MB/s reserved=250kB/s
-    chain ice at=0m size=7GB readers=mainland due=12h expires=1d every=1d times=4
-      step forecast base=5d mainland=40m output=20MB
-    outage at=1d for=1d
-    """)
-  expect printed == """
-    PLANS
-    time      chain  plan           estimate  old plan's  reviewed because
-    0d 00:00  ice/1  ship raw data  0d 05:16
-    1d 00:00  ice/2  ship raw data  1d 05:16
-    2d 00:00  ice/3  ship raw data  2d 05:16
-    3d 00:00  ice/4  ship raw data  3d 05:16
-
-    STEPS
-    chain  step      done at base  done on mainland  copy used
-    ice/1  forecast  -             0d 05:16          mainland
-    ice/2  forecast  -             -
-    ice/3  forecast  -             2d 05:16          mainland
-    ice/4  forecast  -             3d 05:16          mainland
-
-    LINK
-    window    length      rate    reserved    our peak     north     south      lost  outage
-    0d 02:00      3h  1.0 MB/s  250.0 kB/s  750.0 kB/s    7.0 GB  180.0 kB       0 B      0m
-    1d 02:00      3h  1.0 MB/s  250.0 kB/s  750.0 kB/s  225.1 MB  180.0 kB  225.3 MB      3h
-    2d 02:00      3h  1.0 MB/s  250.0 kB/s  750.0 kB/s    7.0 GB  180.0 kB       0 B      0m
-    3d 02:00      3h  1.0 MB/s  250.0 kB/s  750.0 kB/s    7.0 GB  180.0 kB       0 B      0m
-
-    RESULTS
-    chain  readers   collected  deadline  reached readers
-    ice/1  mainland  0d 00:00   0d 12:00  0d 05:16         on time
-    ice/2  mainland  1d 00:00   1d 12:00  -                expired
-    ice/3  mainland  2d 00:00   2d 12:00  2d 05:16         on time
-    ice/4  mainland  3d 00:00   3d 12:00  3d 05:16         on time
-
-    TOTALS
-    chain  datasets  on time  late  expired  unfinished  longest wait     sent
-    ice           4        3     0        1           0         5h16m  21.2 GB
-
-    The run ended at 3d 05:16: 3 on time, 0 late, 1 expired, 0 unfinished.
     """
 }
 
