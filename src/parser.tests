@@ -202,6 +202,8 @@ test "chains and windows have to make sense" {
   expect complaint(a_window + a_chain) == "2: this chain has no steps"
   expect complaint(a_chain + a_step + a_chain) == "3: there is already a chain named ice"
   expect complaint(a_window + a_window) == "2: this window overlaps another"
+  expect complaint(a_window.replace("2h", "23h") + a_window.replace("2h for=3h", "1h59m for=1h"))
+    == "2: this window overlaps another"
   expect complaint(a_window.replace("250kB", "2MB")) == "1: more is reserved than the link carries"
   expect complaint(a_window.replace("3h", "25h")) == "1: a window can't be longer than a day"
   expect complaint(a_window.replace("2h", "24h"))

@@ -1,5 +1,8 @@
 // Stories in which the base chooses a plan, or a review changes one.
 import ../ledger { Publication }
+import ../report
+import ../samples { rows_of }
+import ../units { show_time }
 import ./helpers { choices_in, chore, story }
 
 test "the base reduces the data, and the mainland does the heavy step" {
@@ -57,6 +60,8 @@ test "the base takes the work back when one lost frame makes the result miss the
     {other_work}
     """)
   expect choices_in(ended) == [(0, :new_dataset, 0), (72, :data_lost, 1)]
+  expect rows_of(report.render(ended), "PLANS")
+    .has("0d 01:12 ice all at base {show_time(finish)} 1d 01:01 data was lost on the link")
   expect ended.all_published() == [Publication { chain: 0, at: finish, computed_at: :base }]
 }
 
@@ -127,4 +132,9 @@ test "a chain isn't shipped to a mainland that's busy with one that the base too
   expect ended.publication(1) == Publication { chain: 1, at: 101, computed_at: :base }
   expect choices_in(ended)
     == [(0, :new_dataset, 0), (66, :mainland_speed, 1), (70, :new_dataset, 1)]
+  expect rows_of(report.render(ended), "PLANS") == [
+    "0d 00:00 ice ship raw data 0d 01:52",
+    "0d 01:06 ice all at base 0d 05:00 1d 01:01 the mainland changed speed",
+    "0d 01:10 wind all at base 0d 01:41",
+  ]
 }

@@ -181,3 +181,33 @@ test "a stopped link sends and loses nothing, and an estimate that needs it is n
     The run ended at 0d 01:48: 2 on time, 0 late, 0 unfinished.
     """
 }
+
+test "a window that's slowed to its reserve carries nothing, and has no row in LINK" {
+  printed = report_for("""
+    window at=2h for=3h rate=1MB/s reserved=250kB/s
+    chain ice at=0m size=2GB readers=mainland due=2d
+    step forecast base=9d mainland=10m output=1MB
+    slowdown site=link at=0m for=3d speed=40%
+    slowdown site=link at=1d for=1d speed=25%
+    """)
+  expect printed == """
+    PLANS
+    time      chain  plan           estimate  old plan's  reviewed because
+    0d 00:00  ice    ship raw data  1d 02:53
+
+    STEPS
+    chain  step      done at base  done on mainland  copy used
+    ice    forecast  -             2d 02:53          mainland
+
+    LINK
+    window    length      rate    reserved    our peak     north     south  lost  outage
+    0d 02:00      3h  1.0 MB/s  250.0 kB/s  150.0 kB/s    1.6 GB  180.0 kB   0 B      0m
+    2d 02:00      3h  1.0 MB/s  250.0 kB/s  150.0 kB/s  380.2 MB   53.0 kB   0 B      0m
+
+    RESULTS
+    chain  readers   collected  deadline  reached readers
+    ice    mainland  0d 00:00   2d 00:00  2d 02:53         late by 2h53m
+
+    The run ended at 2d 02:53: 0 on time, 1 late, 0 unfinished.
+    """
+}
