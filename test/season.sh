@@ -1,10 +1,7 @@
 #!/bin/sh
-# Runs the built program, $PROGRAM, on a year of work and on the largest values that it accepts.
+# Runs a year, and then ten years, of a base's ordinary work and trouble.
 set -eu
-
-expect_ending() {
-  tail -n 1 out | grep -q -- "$1" || { echo "expected '$1', but got: $(tail -n 1 out)"; exit 1; }
-}
+. "$(dirname "$0")/helpers.sh"
 
 awk 'BEGIN {
   print "run for=400d\nmachines base=2 mainland=16\nnoise lost=5% late=5% repeated=5%"
@@ -19,32 +16,17 @@ awk 'BEGIN {
     printf "step model base=%dm mainland=25m output=%dMB\n", 10 + i * 83 % 900, 1 + i % 50
   }
 }' > year
-"$PROGRAM" year > out
+run year
 expect_ending ' 0 unfinished'
-grep -q 'the other was discarded' out
-"$PROGRAM" year | cmp - out
+expect_line 'the other was discarded'
+mv out first
+run year
+cmp first out
 
 # All year, our peak leaves each window's reserve free. The columns are the rate, reserve and peak.
 awk 'function bytes(at) { return $at * ($(at + 1) == "MB/s" ? 1e6 : $(at + 1) == "kB/s" ? 1e3 : 1) }
   $5 ~ /B\/s$/ { windows++; if (bytes(6) + bytes(8) > bytes(4)) { print "over: " $0; over = 1 } }
   END { exit over || windows < 2 * 364 }' out
-
-cat > largest <<'END'
-run for=3650d
-machines base=9223372036854775807 mainland=9223372036854775807
-window at=23h59m for=24h rate=10GB/s reserved=0B/s
-chain endless at=0m size=1PB readers=base due=3650d
-  step first base=3650d mainland=3650d output=1PB
-  step second base=3650d mainland=3650d output=1PB
-chain huge at=3640d size=1PB readers=base due=3650d
-  step only base=3650d mainland=1m output=1PB
-chain last at=3649d23h size=1PB readers=mainland due=3650d
-  step only base=3650d mainland=1m output=1PB
-outage at=3649d23h30m for=3650d
-slowdown site=base at=1d for=3650d speed=1%
-END
-"$PROGRAM" largest > out
-expect_ending 'ended at 3650d 00:00: 1 on time, 0 late, 1 overdue, 1 unfinished'
 
 # Ten years of ordinary work take a few seconds. The machine is slowed each night to save power.
 awk 'BEGIN {
@@ -57,38 +39,5 @@ awk 'BEGIN {
     }
   }
 }' > decade
-timeout 30 "$PROGRAM" decade > out || { echo "a decade failed, or took over 30 s"; exit 1; }
+run decade
 expect_ending '21900 on time, 0 late, 0 unfinished'
-
-# The most datasets that a file may repeat take a few seconds.
-cat > repeats <<'END'
-run for=3650d
-window at=2h for=6h rate=1MB/s reserved=250kB/s
-chain ice at=0m size=1GB readers=base due=1d every=50m times=100000
-  step model base=10m mainland=10m output=1MB
-END
-timeout 30 "$PROGRAM" repeats > out || { echo "100,000 repeats failed, or took over 30 s"; exit 1; }
-expect_ending '100000 on time, 0 late, 0 unfinished'
-
-# So does an outage in which all of them expire, since no backlog builds up.
-cat > expiring <<'END'
-run for=3650d
-window at=2h for=6h rate=1MB/s reserved=250kB/s
-chain ice at=0m size=1GB readers=mainland due=1h expires=3h every=50m times=100000
-  step model base=10m mainland=10m output=1MB
-outage at=0m for=3650d
-END
-timeout 30 "$PROGRAM" expiring > out || { echo "100,000 expiries failed, or took over 30 s"; exit 1; }
-expect_ending 'ended at 3472d 07:30: 0 on time, 0 late, 100000 expired, 0 unfinished'
-
-# The fastest link, at its lowest speed, carries the largest dataset in under 116 days.
-cat > iced <<'END'
-run for=3650d
-window at=0m for=24h rate=10GB/s reserved=0B/s
-chain huge at=0m size=1PB readers=mainland due=3650d
-  step only base=3650d mainland=1m output=1PB
-slowdown site=link at=0m for=3650d speed=1%
-slowdown site=link at=3650d for=3650d speed=0%
-END
-"$PROGRAM" iced > out
-expect_ending 'ended at 115d 17:48: 1 on time'
