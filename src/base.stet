@@ -7,6 +7,7 @@ import ./link_room { LinkRoom }
 import ./node { Node }
 import ./planner { Decision }
 import ./scenario { Setup }
+import ./timetable { Window }
 import ./units { Minutes, Percent }
 
 // Why the base reviews its plans. If several apply at once, it reports the first. An expiry isn't
@@ -27,15 +28,17 @@ pub table Reason | text: Str {
 
 pub data LoggedDecision { at: Minutes, reason: Reason, decision: Decision }
 
-// Its caller uses `node` to transmit and to work, and the methods below for the rest of a minute.
+// Its caller drives it each minute as it would a Node.
 pub type Base {
-  pub node: Node,
+  pub readonly node: Node,
   link_speed: Percent = full_speed,
   link_rooms: Map<Percent, Frozen<LinkRoom>> = Map(),  // at each of the link's speeds so far
   closed_count: Int = 0,                               // the node's, as the latest minute began
   review_reason: Reason? = none,
   pub readonly decisions: List<LoggedDecision> = [],
 }
+  // Planning never takes back what the node has published.
+  claim every method { @node.ledger.entries.starts_with(old @node.ledger.entries) }
 
 pub fn Base.new(setup: Setup) -> Base { Base { node: Node(:base, setup) } }
 
@@ -73,6 +76,18 @@ pub fn Base.begin_minute(edit self, now: Minutes, speed: Percent, link_speed: Pe
   }
 
   if @review_reason.take() is some(reason) { @review(now, reason) }
+}
+
+pub fn Base.transmit(edit self, now: Minutes, window: Window) -> Frame? {
+  proved require @node.jobs_last_until(now + 1)
+
+  @node.transmit(now, window)
+}
+
+pub fn Base.work(edit self, until: Minutes) {
+  proved require @node.jobs_last_until(until)
+
+  @node.work(until)
 }
 
 fn Base.ask_for_review(edit self, reason: Reason) {

@@ -83,6 +83,7 @@ pub fn Simulation.node_at(self, site: Site) -> read Node {
   if site == :base { @base.node } else { @mainland }
 }
 
+// The report doesn't need this. It's here for its claims, which are about both sites at once.
 pub fn Simulation.all_published(self) -> List<Publication> {
   // In any run, the two sites have published at most one result for a chain between them.
   claim every id: ChainId { result.count(entry => entry.chain == id) <= 1 } by {
@@ -130,17 +131,14 @@ fn Simulation.run_nodes(edit self) {
   @base.begin_minute(@now, @base_speeds.level_at(@now), link_speed)
   _ = @mainland.begin_minute(@now, @mainland_speeds.level_at(@now))
 
-  scheduled = @scenario.setup.timetable.pass_at(@now)
-  for site in Site.all {
-    edit running = if site == :base { @base.node } else { @mainland }
-    if scheduled is some(pass)
-        and running.transmit(@now, pass.window.at_speed(link_speed)) is some(frame) {
-      @link.send(site.other(), frame, pass)
-    }
-
-    running.work(@now + 1)
+  if @scenario.setup.timetable.pass_at(@now) is some(pass) {
+    window = pass.window.at_speed(link_speed)
+    if @base.transmit(@now, window) is some(frame) { @link.send(:mainland, frame, pass) }
+    if @mainland.transmit(@now, window) is some(frame) { @link.send(:base, frame, pass) }
   }
 
+  @base.work(@now + 1)
+  @mainland.work(@now + 1)
   @now += 1
 }
 

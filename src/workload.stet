@@ -56,7 +56,7 @@ fn Workload.add(edit self, take added: Job) {
   @active.insert(@position_of(added.id), added)
 }
 
-// Notes that the chain's result is published. A site may be told that many times.
+// Notes that the chain's result is published. It does nothing if that's already known.
 pub fn Workload.close(edit self, id: ChainId) {
   if replace(edit @closed[id], true) { return }
   @closed_count += 1
