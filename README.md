@@ -1,24 +1,83 @@
 # Compute Here or Ship North
 
-An Antarctic base has little computing power and a few hours of satellite contact a day. This program simulates the base and the mainland as they decide how far to process each dataset before shipping it, resume broken transfers, and think again when a window is lost, the link slows down or a machine falls behind.
+An Antarctic base has little computing power and a few hours of satellite contact a day. Each dataset that it collects goes through a *chain* of analysis steps, and the last step's output is a result that its *readers* need by a deadline. The base can run the steps itself, ship the raw data north to the mainland's machines, or run the first few and ship what they produce.
+
+This program simulates the two sites as they make that choice, resume broken transfers, and think again when a satellite window is lost, the link slows down or a machine falls behind. You describe the work and the trouble in a *scenario*, and it reports where each step ran and when each result arrived.
+
+## Running it
+
+From the project's top folder, build the program and run [the example](examples/storm.txt), in which a storm takes most of a window and then the base's one machine slows down:
 
     stet build
     tmp/main examples/storm.txt
-    tmp/main examples/storm.txt --seed 7
 
-It prints each plan and why it changed, where each step ran, each window's traffic, and when the results reached their readers. [examples/storm.out](examples/storm.out) is the whole report, which begins:
+It prints this report:
 
     PLANS
     time      chain      plan                  estimate  old plan's  reviewed because
     0d 00:00  telescope  ship after filter     0d 08:07
     0d 01:00  sea-ice    ship after calibrate  0d 03:13
     0d 03:05  sea-ice    all at base           0d 07:30  0d 14:02    the window was lost
+    0d 16:00  seismic    all at base           1d 02:01
+    0d 17:00  seismic    ship raw data         1d 03:10  2d 02:01    the base changed speed
 
-A result that hasn't come when the run ends is "overdue" if its deadline has come, unless it has expired.
+    STEPS
+    chain      step       done at base  done on mainland  copy used
+    sea-ice    calibrate  0d 02:00      -                 base
+    sea-ice    forecast   0d 07:30      0d 03:14          base (the other was discarded)
+    seismic    detect     -             1d 03:01          mainland
+    seismic    locate     -             1d 03:11          mainland
+    telescope  filter     0d 02:30      -                 base
+    telescope  map        -             1d 05:03          mainland
+    telescope  fit        -             1d 08:03          mainland
 
-The same scenario and seed always give the same run. The exit code is 0 even if results were late, overdue or expired, 1 for a mistake in the scenario, 2 for a wrong command line or a file that can't be read, and 3 if output was lost.
+    LINK
+    window    length        rate    reserved    our peak   north     south      lost  outage
+    0d 02:00      3h    1.0 MB/s  250.0 kB/s  750.0 kB/s  2.9 GB  180.0 kB  315.2 MB      2h
+    0d 14:00   1h30m  400.0 kB/s  200.0 kB/s  200.0 kB/s  1.0 GB   12.0 MB   24.0 MB      0m
+    1d 02:00      3h    1.0 MB/s  250.0 kB/s  750.0 kB/s  2.8 GB  180.0 kB    5.0 kB      0m
+
+    RESULTS
+    chain      readers   collected  deadline  reached readers
+    sea-ice    base      0d 01:00   0d 13:00  0d 07:30         on time
+    seismic    mainland  0d 16:00   1d 04:00  1d 03:11         on time
+    telescope  mainland  0d 00:00   2d 00:00  1d 08:03         on time
+
+    The run ended at 1d 08:03: 3 on time, 0 late, 0 unfinished.
+
+The example's link also has random noise. To try other luck with that, add a seed, as in `tmp/main examples/storm.txt --seed 7`. The same scenario and seed always give the same report.
+
+The exit code is 0 even if results were late, overdue or expired. It's 1 for a mistake in the scenario, 2 for a wrong command line or a file that can't be read, and 3 if output was lost.
+
+## Reading the report
+
+Times count from the start of the run, so `1d 02:30` is what a scenario calls `1d2h30m`. The run ends as soon as every result has reached its readers or expired, or else when the scenario's time is up.
+
+**PLANS** has a row for each chain's first plan, and for each change to it. A plan is a *split*: the base runs the steps before it, and the mainland runs the rest. The "estimate" is when the base expected the result to reach its readers, or "never". When something happens that could upset its plans, the base holds a *review*, in which it estimates every split again and moves to any that's quicker. Then "old plan's" gives the estimate, at that moment, for the plan that it dropped, and "reviewed because" says what had happened.
+
+**STEPS** says when each site finished each step, with a dash if it didn't. Both sites may run the same step, so "copy used" names the site whose output went into the readers' result. It's blank if they got no result.
+
+**LINK** has a row for each window in which anything was sent. Its first four columns give the window's opening time, its length, its rate and the part of that rate that's reserved for the base's other communications. Those come from the timetable, however slow the link was. The rest say what happened:
+- "our peak" is the rate at which the sites sent in their busiest minute, in the busier direction.
+- "north" is all that the base sent, and "south" is all that the mainland sent. They include the sites' news for each other, which costs 1 kB a minute each way.
+- "lost" is how much of those two never arrived.
+- "outage" is how much of the window the scenario's outages took, up to the end of the run.
+
+**RESULTS** says when each result was due and when it reached its readers. Each chain gets one of five verdicts, which the last line counts:
+
+| Verdict | Meaning |
+|-|-|
+| on time | The result came by its deadline. |
+| late | The result came after its deadline, and the row says by how much. |
+| overdue | The result hadn't come when the run ended, though its deadline had. It hadn't expired. |
+| expired | The result hadn't come by the chain's expiry, when the sites gave it up. |
+| unfinished | The run ended before the deadline, with no result. The dataset may not even have been collected. |
+
+**TOTALS** appears if any chain line repeats, and has a row for each chain line, in the file's order. It counts that line's verdicts. Its "longest wait" runs from a dataset's collection until the result came, or until the end of the run for an overdue one. Expired and unfinished chains have no wait. Its "sent" is all of the line's data that was put on the link, both ways, including what was lost or sent again, but not the sites' news.
 
 ## Writing a scenario
+
+A scenario is a text file, in which `#` begins a comment. This one has every kind of line:
 
     run for=7d                  # stop by then, finished or not (default 30d)
     machines base=1 mainland=8  # these are the defaults
@@ -37,41 +96,52 @@ The same scenario and seed always give the same run. The exit code is 0 even if 
     chain fog at=0m size=200MB readers=base due=6h every=1d times=30 priority=high expires=1d
       step forecast base=8h mainland=20m output=1MB
 
-    # Trouble, which the nodes aren't told of.
+    # Trouble, which the sites aren't told of.
     outage at=3h for=5h
     slowdown site=base at=17h for=1d speed=20%  # or site=mainland
     slowdown site=link at=2h for=6h speed=40%
-    noise lost=2% late=1% repeated=1%           # the chance for each frame; any may be left out
+
+    # In a window, each site sends one message a minute, which is called a frame.
+    # These are the chances for each frame, and any of them may be left out.
+    noise lost=2% late=1% repeated=1%
 
 A chain line has four optional keys:
-- `every=` and `times=` go together, and a file's `times=` may add up to 100000. Each chain counts `due=` and `expires=` from its own collection. The report gains TOTALS, which gives each chain line's outcomes, its longest wait and the data that was sent for it.
+- `every=` and `times=` go together, and a file's `times=` may add up to 100000. Each chain counts `due=` and `expires=` from its own collection.
 - `priority=` is high, normal or low, and is normal by default.
 - `expires=` says when the result becomes worthless, and can't be less than `due=`. Both sites drop the chain then, even in an outage.
 
-While the link is slowed, an open window carries that percentage of its rate each way, and the whole reserve comes out of that. So at 40%, the window above leaves us 150kB/s. Both sites know the link's speed at once, but not how long it will last, and each change prompts a review. LINK still shows the timetable's rate.
+While the link is slowed, an open window carries that percentage of its rate each way, and the whole reserve comes out of that. So at 40%, the window above leaves us 150kB/s. Both sites know the link's speed at once, but not how long it will last.
 
-Sizes and rates are in bytes, so `8Gb` and `8Mb/s` are refused. Percentages are whole numbers. Times are whole minutes, counted from the start of the run, and the report's `1d 02:30` is a scenario's `1d2h30m`. So that the totals fit in 64 bits, times go up to 3650d, sizes to 1PB and rates to 10GB/s.
+Sizes and rates are in bytes, so `8Gb` and `8Mb/s` are refused. Percentages are whole numbers, and times are whole minutes. So that the totals fit in 64 bits, times go up to 3650d, sizes to 1PB and rates to 10GB/s.
 
-## How the nodes work
+## How the sites decide
 
-- **Talking.** While a window is open, each node sends one frame a minute, with its progress, its receipts and as much data as fits beside the reserve ([node](src/node.stet), [upload](src/upload.stet)). After five silent minutes it treats the rest of the window as lost, until it hears something ([contact](src/contact.stet)).
-- **Planning.** A plan is a split: the base runs the steps before it, and the mainland the rest. At each review ([NOTES.md](NOTES.md) says when), the base estimates every split from the work and bytes that are left, its own speed and what the mainland last reported ([planner](src/planner.stet), [forecast](src/forecast.stet), [plan](src/plan.stet)). The highest priority gets the machines and the link first, and within it the earliest deadline.
-- **Spare work.** A base machine that no plan needs runs a chain's next step anyway, past its split, in case the link stays down ([machines](src/machines.stet), [job](src/job.stet)). What it has done counts at the next review, and a result that it finishes for readers at the base is published at once.
-- **Publishing.** Only the readers' site may publish, and it takes the first copy that it computes or receives. So the sites needn't agree on anything in an outage ([ledger](src/ledger.stet)).
+- **They talk in frames.** A frame has a site's news, which is its progress and its receipts for data, and then as much data as fits beside the reserve ([node](src/node.stet), [upload](src/upload.stet)). After five silent minutes, a site treats the rest of the window as lost, until it hears something ([contact](src/contact.stet)).
+- **The base plans.** [NOTES.md](NOTES.md) lists what prompts a review ([base](src/base.stet)). An estimate comes from the work and bytes that are left, the base's own speed and what the mainland last reported ([planner](src/planner.stet), [forecast](src/forecast.stet), [plan](src/plan.stet)). The highest priority gets the machines and the link first, and within it the earliest deadline.
+- **Idle machines do spare work.** A base machine that no plan needs runs a chain's next step anyway, past its split, in case the link stays down ([machines](src/machines.stet), [job](src/job.stet)). What it has done counts at the next review, and a result that it finishes for readers at the base goes to them at once.
+- **Only the readers' site publishes.** It gives them the first copy of the result that it computes or receives, so the sites needn't agree on anything in an outage ([ledger](src/ledger.stet)). The other site drops the chain when it hears of that ([workload](src/workload.stet)).
 
 ## Limits
 
+### What to allow for when you plan
+
 - Bulk data needs a low priority or a realistic deadline. A chain keeps its place even if it can't be on time, so it holds up everything behind it.
 - A chain is served as usual until it expires, even if it can't make it. So on an overloaded link or machine, one chain after another may be partly served and then expire.
-- A review after an expiry leaves that chain out altogether, and forgets that others waited behind it on the mainland. Estimates can then be too early until the mainland is next heard.
-- Estimates assume that a slowdown lasts, in later windows too. So a short one can change a plan that would have been fine, even between windows.
-- A link that's slowed to its reserve carries nothing of ours, just as at 0%. LINK counts no outage for that, and has no row for a window that's silent throughout.
 - A plan changes for any gain, whatever that costs less urgent chains. One with hours to spare may take a whole window to gain a minute, and make the next a day later.
 - The mainland carries on with work that the base has taken back, even while they're in contact. That can make another chain late.
+- Estimates assume that a slowdown lasts, in later windows too. So a short one can change a plan that would have been fine, even between windows.
+- A review after an expiry leaves that chain out altogether, and forgets that others waited behind it on the mainland. Estimates can then be too early until the mainland is next heard.
 - A shorter outage can be worse than a longer one. Data that's lost in a window's last four minutes is taken to have arrived until the next contact, where five silent minutes would have shown the loss.
 - Late frames can cost as much as lost ones, since their data is sent again. With `late=50%`, a 7GB dataset took nearly 12GB.
+- A link that's slowed to its reserve carries nothing of ours, just as at 0%. LINK counts no outage for that, and has no row for a window that's silent throughout.
+
+### What the simulation simplifies
+
 - A frame counts against the minute that it's sent in. So a late one can arrive while the link is stopped or the window is shut.
 - A frame's news always costs 1 kB, which is too little for hundreds of waiting chains. A real link would have less room for data than the report shows.
+
+### Slips to avoid in a scenario
+
 - A step belongs to the last chain line above it. So commenting out just a chain's line gives its steps to the chain before, with no warning.
 - Two steps of a chain may share a name, and then "ship after filter" doesn't say which.
 - A size needs no B: `8G` is eight gigabytes, and `8` is eight bytes.
@@ -99,6 +169,8 @@ These were timed on one core of a recent server. A chain has one step unless its
 
 ## What's proved, and what's tested
 
+`stet prove --thorough` proves the middle column for every input, and `stet test --thorough --scripts` runs the tests.
+
 | Rule | Proved | Only tested |
 |-|-|-|
 | The reserve | In every minute of any run, all that's sent each way, with headers and lost frames, fits in an open window beside its whole reserve. A scenario that's accepted never has two windows open at once. | The link's figures in the report, such as "our peak". |
@@ -119,11 +191,8 @@ Several rules share these gaps:
 - Reading scenarios, including repeats, and writing the report are only tested, apart from refusing windows that overlap.
 - The proofs don't show that a run ends without a panic: arithmetic and indexes that aren't proved safe are checked at run time.
 
-[The simulation's tests](src/simulation.tests) have:
-- Stories that were worked out by hand. Each reason for a review changes a plan in one of them. Most of those in which the base takes work back run twice: with its machine idle, and with no machine to spare.
-- Random worlds in which estimates have to come true to the minute: calm ones, with and without expiries, and ones where slow machines and a lost window, or a slow link, have changed the plans.
-- Stormy worlds in which, whenever the base has heard from the mainland, an extra review must change no plan.
-- Stormy worlds in which a base with a full-speed machine for each chain never keeps its own readers waiting for longer than their steps take there.
-- Stormy worlds with a tap on the link, with and without expiries and link slowdowns. An [audit](src/models/audit.tests) checks the rules from outside. A [plain base](src/models/shadow.tests) works out when reviews are due, both figures of every change of plan and when each step ends, and a [plain mainland](src/models/mainland_shadow.tests) checks what the base is told. They share no code with the nodes, but they do follow the same rules.
-
-[The tests of spare work](src/stories/spare_work.tests) check six whole reports, and so do [those of a season](src/stories/expiry.tests). [Those of a slow link](src/stories/slow_link.tests) check five. [Random files with repeats](src/series.tests) have to give the same report as their chains written out, and [random runs that are cut short](src/stories/overdue.tests) have to count each chain once. The scripts in [test/](test) run the largest inputs, long outages and queues through the built program, with a time limit on most.
+A module's own tests are beside it, and whole runs are tested in these folders:
+- [src/stories](src/stories) has small scenarios with known answers, by subject.
+- [src/random_runs](src/random_runs) has random scenarios, in which the rules have to hold and estimates have to come true.
+- [src/models](src/models) has what those are checked against: an audit of the link, and plain versions of both sites. They share no code with the sites, but they do follow the same rules.
+- [test](test) has scripts that run the largest inputs, long outages and queues through the built program, with a time limit.
