@@ -73,7 +73,7 @@ Times count from the start of the run, so `1d 02:30` is what a scenario calls `1
 | expired | The result hadn't come by the chain's expiry, when the sites gave it up. |
 | unfinished | The run ended before the deadline, with no result. The dataset may not even have been collected. |
 
-**TOTALS** appears if any chain line repeats, and has a row for each chain line, in the file's order. It counts that line's verdicts. Its "longest wait" runs from a dataset's collection until the result came, or until the end of the run for an overdue one. Expired and unfinished chains have no wait. Its "sent" is all of the line's data that was put on the link, both ways, including what was lost or sent again, but not the sites' news.
+**TOTALS** appears if any chain line repeats with `every=`, and has a row for each chain line, in the file's order. It counts that line's verdicts. Its "longest wait" runs from a dataset's collection until the result came, or until the end of the run for an overdue one. Expired and unfinished chains have no wait. Its "sent" is all of the line's data that was put on the link, both ways, including what was lost or sent again, but not the sites' news.
 
 ## Writing a scenario
 
